@@ -1,0 +1,140 @@
+// A floor plan, and the changes that can be made to one.
+import json { Json }
+import ./floor { Floor }
+import ./grid { Edge, Square, square }
+import ./piece { Kind, Piece }
+
+pub const least_columns = 6
+pub const most_columns = 30
+pub const least_rows = 3
+pub const most_rows = 14
+
+pub type Columns = Int where least_columns <= it <= most_columns
+pub type Rows = Int where least_rows <= it <= most_rows
+
+pub data Room { columns: Columns, rows: Rows }
+pub Room is Json
+
+pub fn Room.has(self, square: Square) -> Bool { 0 <= square.x < @columns and 0 <= square.y < @rows }
+
+pub fn Room.holds(self, piece: Piece) -> Bool {
+  0 <= piece.corner.x <= @columns - piece.columns() and 0 <= piece.corner.y <= @rows - piece.rows()
+}
+
+// A partition can't stand on the outer wall.
+pub fn Room.has_edge(self, line: Edge) -> Bool {
+  @has(line.first)
+    and @has(line.second)
+    and line.first.is_beside(line.second)
+    and line == grid.edge(line.first, line.second)
+}
+
+pub type Refusal = off_the_floor | in_the_way(Kind) | across_a_partition | only_one(Kind)
+
+pub type Plan {
+  pub readonly room: Room,
+  pub readonly pieces: List<Piece> = [],
+  pub readonly partitions: Set<Edge> = Set(),
+  pub readonly plumbing: Set<Square> = Set(),
+  // Some sterilizers are fed from the mains, and others are filled by hand.
+  pub readonly is_sterilizer_plumbed: Bool = false,
+}
+  claim every piece in @pieces { @room.holds(piece) }
+  // allow(slow-guard): Pieces don't overlap, so the size of the room limits their number.
+  claim every later in 0..@pieces.size {
+    every earlier in 0..later { can_coexist(@pieces[earlier], @pieces[later]) }
+  }
+  // allow(slow-guard): The size of the room limits the number of partitions too.
+  claim every partition in @partitions {
+    @room.has_edge(partition) and (every piece in @pieces { not piece.is_cut_by(partition) })
+  }
+  claim every square in @plumbing { @room.has(square) }
+
+pub Plan is Json
+
+fn can_coexist(a: Piece, b: Piece) -> Bool {
+  not a.overlaps(b) and not (a.kind == b.kind and a.kind.is_unique)
+}
+
+pub fn Plan.new(room: Room) -> Plan { Plan { room } }
+
+pub fn Plan.find(self, kind: Kind) -> Piece? { @pieces.first_where(piece => piece.kind == kind) }
+
+pub fn Plan.index_at(self, square: Square) -> Size? {
+  @pieces.find_where(piece => piece.covers(square))
+}
+
+// Chairs are numbered from 1 in this order, which is the order that they were placed in.
+pub fn Plan.chairs(self) -> List<Piece> { @pieces.filter(piece => piece.kind == :chair) }
+
+pub fn Plan.needs_water(self, kind: Kind) -> Bool {
+  kind == :wash or (kind == :sterilize and @is_sterilizer_plumbed)
+}
+
+// The stations that need water and don't stand on plumbing.
+pub fn Plan.dry_stations(self) -> List<Piece> {
+  @pieces.filter(piece => @needs_water(piece.kind) and not @plumbing.has(piece.corner))
+}
+
+pub fn Plan.floor(self) -> Floor {
+  var open = Set<Square>()
+  for y in 0..@room.rows {
+    for x in 0..@room.columns {
+      if not @pieces.any(piece => piece.blocks(square(x, y))) { open.add(square(x, y)) }
+    }
+  }
+
+  Floor { open, partitions: @partitions }
+}
+
+// Puts a piece on the floor, either as a new one or in place of the one at `replacing`.
+pub fn Plan.put(edit self, piece: Piece, replacing: Size? = none) {
+  claim if fails { identical(self, old self) }
+
+  if not @room.holds(piece) { fail Refusal.off_the_floor }
+  for index, other in @pieces {
+    if index == replacing { continue }
+    if piece.overlaps(other) { fail Refusal.in_the_way(other.kind) }
+    if piece.kind == other.kind and piece.kind.is_unique { fail Refusal.only_one(piece.kind) }
+  }
+
+  for partition in @partitions {
+    if piece.is_cut_by(partition) { fail Refusal.across_a_partition }
+  }
+
+  if replacing is some(index) { @pieces[index] = piece } else { @pieces.push(piece) }
+}
+
+pub fn Plan.remove(edit self, index: Size) { _ = @pieces.remove(index) }
+
+// This does nothing on the outer wall, or through the middle of a piece.
+pub fn Plan.add_partition(edit self, line: Edge) {
+  if @room.has_edge(line) and not @pieces.any(piece => piece.is_cut_by(line)) {
+    @partitions.add(line)
+  }
+}
+
+pub fn Plan.remove_partition(edit self, line: Edge) { _ = @partitions.swap_remove(line) }
+
+pub fn Plan.add_plumbing(edit self, square: Square) {
+  if @room.has(square) { @plumbing.add(square) }
+}
+
+pub fn Plan.remove_plumbing(edit self, square: Square) { _ = @plumbing.swap_remove(square) }
+
+pub fn Plan.set_sterilizer_plumbed(edit self, is_plumbed: Bool) {
+  @is_sterilizer_plumbed = is_plumbed
+}
+
+// Moves the right and bottom walls. Partitions and plumbing that end up outside are dropped.
+pub fn Plan.resize(edit self, room: Room) {
+  claim if fails { identical(self, old self) } else { @room == room and @pieces == old @pieces }
+
+  if @pieces.first_where(piece => not room.holds(piece)) is some(outside) {
+    fail Refusal.in_the_way(outside.kind)
+  }
+
+  @room = room
+  @partitions.retain(line => room.has_edge(line))
+  @plumbing.retain(square => room.has(square))
+}

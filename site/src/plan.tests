@@ -1,0 +1,57 @@
+import ./grid { edge }
+
+const chair = Piece { kind: :chair, corner: square(1, 0) }
+
+fn with_chair() -> Plan {
+  var plan = Plan(Room { columns: 8, rows: 4 })
+  plan.put(chair)
+  plan
+}
+
+test "a piece is refused off the floor, on another piece and across a partition" {
+  var plan = with_chair()
+  plan.add_partition(edge(square(5, 0), square(6, 0)))
+  expect plan.put(Piece { kind: :cabinet, corner: square(7, 3) }) fails Refusal.off_the_floor
+  expect plan.put(Piece { kind: :cabinet, corner: square(2, 2) }) fails Refusal.in_the_way(:chair)
+  expect plan.put(Piece { kind: :cabinet, corner: square(5, 0) }) fails Refusal.across_a_partition
+  plan.put(Piece { kind: :cabinet, corner: square(6, 0) })
+  expect plan.pieces.size == 2
+}
+
+test "a piece isn't in its own way, and there's only one of each station" {
+  var plan = with_chair()
+  plan.put(Piece { ..chair, corner: square(2, 1) }, replacing: 0)
+  expect plan.chairs().map(piece => piece.corner) == [square(2, 1)]
+  plan.put(Piece { kind: :wash, corner: square(6, 0) })
+  expect plan.put(Piece { kind: :wash, corner: square(7, 0) }) fails Refusal.only_one(:wash)
+}
+
+test "a partition skips the outer wall and the inside of a chair" {
+  var plan = with_chair()
+  for x in -1..3 { plan.add_partition(edge(square(x, 1), square(x + 1, 1))) }
+  expect plan.partitions
+    == Set.of([edge(square(0, 1), square(1, 1)), edge(square(2, 1), square(3, 1))])
+}
+
+test "people walk over the entrance, but not over a chair" {
+  var plan = with_chair()
+  plan.put(Piece { kind: :entrance, corner: square(0, 3) })
+  open = plan.floor().open
+  expect open.size == 32 - 6 and open.has(square(0, 3)) and not open.has(square(2, 2))
+}
+
+test "a smaller room drops plumbing, but never a piece" {
+  var plan = with_chair()
+  plan.add_plumbing(square(7, 0))
+  plan.put(Piece { kind: :bench, corner: square(4, 3) })
+  expect plan.resize(Room { columns: 8, rows: 3 }) fails Refusal.in_the_way(:bench)
+  plan.resize(Room { columns: 6, rows: 4 })
+  expect plan.plumbing.is_empty() and plan.pieces.size == 2
+}
+
+test "a saved plan reads back, unless its pieces overlap" {
+  saved = json.encode(with_chair())
+  expect json.try_decode<Plan>(saved) == with_chair()
+  doubled = saved.replace(json.encode(chair), "{json.encode(chair)},{json.encode(chair)}")
+  expect json.try_decode<Plan>(doubled) is none
+}
