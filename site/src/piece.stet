@@ -76,7 +76,6 @@ pub fn Piece.visitor_spots(self) -> List<Spot> {
       @spot((-1, 1), (0, 1)),
     ]
     :reception => [@spot((0, 1), (0, 0)), @spot((1, 1), (1, 0))]
-    :entrance => [@spot((0, 0), (0, 0))]
     else => []
   }
 }
@@ -111,6 +110,6 @@ test "people stand right beside what they use, and not on it" (kind: Kind, facin
   piece = Piece { kind, corner: square(5, 5), facing }
   for spot in piece.visitor_spots() + [piece.tray_spot()] {
     expect piece.covers(spot.reach) and not piece.blocks(spot.stand)
-    expect spot.stand.is_beside(spot.reach) or kind == :entrance
+    expect spot.stand.is_beside(spot.reach)
   }
 }

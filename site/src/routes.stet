@@ -1,0 +1,165 @@
+// The route of each chair's trays and of its visitors.
+import ./floor { Floor }
+import ./grid { Square }
+import ./lane
+import ./piece { Kind, Piece, Spot }
+import ./plan { Plan }
+import ./traffic { Flow, Traffic }
+
+// A walk from one stop to the next.
+pub data Leg { flow: Flow, from: Piece, to: Piece, squares: List<Square> }
+
+pub fn Leg.steps(self) -> Int { @squares.size - 1 }
+
+pub data Route { chair: Piece, legs: List<Leg> }
+
+// Why a route can't be walked.
+pub type Problem =
+  | missing(Kind)
+  | no_room_for_trays(Piece)
+  | no_room_for_visitors(Piece)
+  | no_way(from: Piece, to: Piece)
+
+pub data Routes {
+  trays: List<Route> = [],
+  visits: List<Route> = [],
+  problems: Set<Problem> = Set(),
+  traffic: Traffic = Traffic(),
+}
+
+pub fn Routes.legs(self) -> List<Leg> { (@visits + @trays).flat_map(route => copy route.legs) }
+
+// Visitors are routed first, since they pay no attention to where the trays go.
+pub fn trace_routes(plan: Plan) -> Routes {
+  claim every route in result.trays { is_circuit(plan, route) }
+  claim every route in result.visits { is_visit(plan, route) }
+
+  floor = plan.floor()
+  var routes = Routes {}
+  for chair in plan.chairs() {
+    visit = visit_to(plan, floor, chair, edit routes.traffic) catch problem {
+      routes.problems.add(problem)
+      continue
+    }
+
+    routes.visits.push(visit)
+  }
+
+  for chair in plan.chairs() {
+    circuit = circuit_of(plan, floor, chair, edit routes.traffic) catch problem {
+      routes.problems.add(problem)
+      continue
+    }
+
+    routes.trays.push(circuit)
+  }
+
+  routes
+}
+
+// A tray leaves its chair, stops at all four stations in order, and comes back to the same chair.
+// It's used until it reaches the sterilizer, and clean after that.
+spec fn is_circuit(plan: Plan, route: Route) -> Bool {
+  [to_wash, to_pack, to_sterilize, to_store, to_chair] = route.legs else return false
+  is_carried(plan, to_wash, :used, route.chair, :wash)
+    and is_carried(plan, to_pack, :used, to_wash.to, :pack)
+    and is_carried(plan, to_sterilize, :used, to_pack.to, :sterilize)
+    and is_carried(plan, to_store, :clean, to_sterilize.to, :store)
+    and is_carried(plan, to_chair, :clean, to_store.to, :chair)
+    and to_chair.to == route.chair
+}
+
+spec fn is_carried(plan: Plan, leg: Leg, flow: Flow, from: Piece, to: Kind) -> Bool {
+  leg.flow == flow
+    and leg.from == from
+    and leg.to.kind == to
+    and plan.pieces.has(leg.to)
+    and plan.floor().is_shortest_walk(leg.squares, from.tray_spot().stand, leg.to.tray_spot().stand)
+}
+
+spec fn is_visit(plan: Plan, route: Route) -> Bool {
+  every leg in route.legs { is_direct(plan.floor(), leg.squares) }
+}
+
+spec fn is_direct(floor: Floor, squares: [Square]) -> Bool {
+  squares.size > 0 and floor.is_shortest_walk(squares, squares[0], squares[squares.size - 1])
+}
+
+// A tray that can't reach one of the stations gets no route at all, and never one that skips it.
+fn circuit_of(plan: Plan, floor: Floor, chair: Piece, edit traffic: Traffic) -> Route {
+  proved require identical(floor, plan.floor()) and plan.pieces.has(chair) and chair.kind == :chair
+  claim if succeeds { is_circuit(plan, result) }
+
+  (wash, pack) = (find(plan, :wash), find(plan, :pack))
+  (sterilizer, store) = (find(plan, :sterilize), find(plan, :store))
+
+  // The caller's traffic only changes once the whole circuit has been found.
+  var tried = copy traffic
+  legs: List<Leg> = [
+    carry(floor, :used, chair, wash, edit tried),
+    carry(floor, :used, wash, pack, edit tried),
+    carry(floor, :used, pack, sterilizer, edit tried),
+    carry(floor, :clean, sterilizer, store, edit tried),
+    carry(floor, :clean, store, chair, edit tried),
+  ]
+  traffic = tried
+  Route { chair, legs }
+}
+
+fn carry(floor: Floor, flow: Flow, from: Piece, to: Piece, edit traffic: Traffic) -> Leg {
+  claim if succeeds {
+    result.flow == flow
+      and result.from == from
+      and result.to == to
+      and floor.is_shortest_walk(result.squares, from.tray_spot().stand, to.tray_spot().stand)
+  }
+
+  for piece in [from, to] {
+    if not is_free(floor, piece.tray_spot()) { fail Problem.no_room_for_trays(piece) }
+  }
+
+  (start, end) = (from.tray_spot().stand, to.tray_spot().stand)
+  squares = lane.quietest_walk(floor, start, end, flow, traffic) else fail Problem.no_way(from, to)
+  traffic.add(flow, squares)
+  Leg { flow, from, to, squares }
+}
+
+// A visitor comes in, calls at the reception desk if there is one, and goes on to the chair. The
+// way out is the same, so it isn't traced again.
+fn visit_to(plan: Plan, floor: Floor, chair: Piece, edit traffic: Traffic) -> Route {
+  proved require identical(floor, plan.floor())
+  claim if succeeds { is_visit(plan, result) }
+
+  entrance = find(plan, :entrance)
+  legs: List<Leg> = if plan.find(:reception) is some(desk) {
+    to_desk = show_in(floor, entrance, entrance.corner, desk, traffic)
+    at_desk = to_desk.squares[to_desk.steps()]
+    [to_desk, show_in(floor, desk, at_desk, chair, traffic)]
+  } else {
+    [show_in(floor, entrance, entrance.corner, chair, traffic)]
+  }
+
+  for leg in legs { traffic.add(:visitors, leg.squares) }
+  Route { chair, legs }
+}
+
+// Walks a visitor to the nearest spot from which they can use a piece.
+fn show_in(floor: Floor, from: Piece, start: Square, to: Piece, traffic: Traffic) -> Leg {
+  claim if succeeds { is_direct(floor, result.squares) }
+
+  spots = to.visitor_spots().filter(spot => is_free(floor, spot))
+  if spots.is_empty() { fail Problem.no_room_for_visitors(to) }
+
+  steps = floor.distances_to(start).steps
+  nearest = spots.filter(spot => steps.has(spot.stand)).min_by(spot => steps[spot.stand])
+    else fail Problem.no_way(from, to)
+  squares = lane.quietest_walk(floor, start, nearest.stand, :visitors, traffic)
+    else panic("a spot that was reached has no walk")
+  Leg { flow: :visitors, from, to, squares }
+}
+
+fn is_free(floor: Floor, spot: Spot) -> Bool {
+  floor.open.has(spot.stand) and not floor.partitions.has(spot.gap())
+}
+
+fn find(plan: Plan, kind: Kind) -> Piece { plan.find(kind) else fail Problem.missing(kind) }

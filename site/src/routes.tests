@@ -1,0 +1,72 @@
+import ./grid { edge, square }
+import ./sketch { path, random_plan, sketch }
+
+fn small_office() -> Plan {
+  sketch([
+    "...WPZS.",  //
+    "........",  //
+    "C.......",  //
+    "......R.",  //
+    "........",  //
+    ".......E",  //
+  ])
+}
+
+test "a tray stops at each station in order, and is clean from the sterilizer on" {
+  legs = trace_routes(small_office()).trays[0].legs
+  expect legs.map(leg => leg.to.kind) == [:wash, :pack, :sterilize, :store, :chair]
+  expect legs.map(leg => leg.flow) == [:used, :used, :used, :clean, :clean]
+  expect legs.map(leg => leg.steps()) == [3, 1, 1, 1, 6]
+}
+
+test "walking past a station isn't a stop there" {
+  plan = sketch(["...SZPW.", "........", "C.......", "........", "........"])
+  legs = trace_routes(plan).trays[0].legs
+  expect legs.map(leg => leg.to.kind) == [:wash, :pack, :sterilize, :store, :chair]
+  expect legs.map(leg => leg.steps()) == [6, 1, 1, 1, 3]
+}
+
+test "a visitor calls at the desk, and then takes the nearest side of the chair" {
+  legs = trace_routes(small_office()).visits[0].legs
+  expect legs[0].squares == path([(7, 5), (7, 4)])
+  expect legs[1].squares == path([(7, 4), (6, 4), (5, 4), (4, 4), (3, 4), (2, 4)])
+}
+
+test "with a station missing or walled off, there's no tray route, and the reason is given" {
+  var plan = small_office()
+  plan.add_partition(edge(square(4, 0), square(4, 1)))
+  routes = trace_routes(plan)
+  expect routes.trays.is_empty() and routes.visits.size == 1
+  expect routes.problems == Set.of([Problem.no_room_for_trays(find(plan, :pack))])
+  expect routes.traffic.squares.all((_, flows) => flows == Set.of([Flow.visitors]))
+
+  plan.remove(1)
+  expect trace_routes(plan).problems == Set.of([Problem.missing(:pack)])
+}
+
+test "a partition across the floor cuts off both trays and visitors" {
+  var plan = small_office()
+  for y in 0..6 { plan.add_partition(edge(square(2, y), square(3, y))) }
+  chair = find(plan, :chair)
+  expected = [Problem.no_way(find(plan, :reception), chair), :no_way(chair, find(plan, :wash))]
+  expect trace_routes(plan).problems == Set.of(expected)
+}
+
+test "of two equally short walks, a clean tray takes the one that used trays don't" {
+  plan =
+    sketch(["....WPZS", "........", "........", "........", "C.......", "........", "........"])
+  legs = trace_routes(plan).trays[0].legs
+  (used, clean) = (legs[0].squares, legs[4].squares)
+  expect used.filter(square => clean.has(square)) == [square(0, 3)]
+}
+
+test "each chair gets its routes or a reason, and the traffic is what they add up to" (seed: u32) {
+  plan = random_plan(seed)
+  routes = trace_routes(plan)
+  is_complete = routes.trays.size + routes.visits.size == 2 * plan.chairs().size
+  expect is_complete == routes.problems.is_empty()
+
+  var traffic = Traffic()
+  for leg in routes.legs() { traffic.add(leg.flow, leg.squares) }
+  expect traffic == routes.traffic
+}

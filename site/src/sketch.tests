@@ -1,0 +1,64 @@
+// Plans for tests, drawn as text.
+import random
+import ./grid { Direction, Square, edge, square }
+import ./piece { Kind, Piece }
+import ./plan { Plan, Room }
+
+// Each letter is the top left square of a piece. Capitals face south, and small letters north.
+table kind_of(letter: u8) -> Kind? {
+  'C' or 'c' => :chair
+  'W' or 'w' => :wash
+  'P' or 'p' => :pack
+  'Z' or 'z' => :sterilize
+  'S' or 's' => :store
+  'R' or 'r' => :reception
+  'E'        => :entrance
+  '#'        => :worktop
+  else       => none
+}
+
+// The washing station stands on plumbing.
+pub fn sketch(rows: [Str]) -> Plan {
+  var plan = Plan(Room { columns: rows[0].size, rows: rows.size })
+  for y, row in rows {
+    for x, letter in row.bytes {
+      kind = kind_of(letter) else continue
+      plan.put(Piece {
+        kind,
+        corner: square(x, y),
+        facing: if letter is 'a'..='z' { :north } else { :south },
+      })
+
+      if kind == :wash { plan.add_plumbing(square(x, y)) }
+    }
+  }
+
+  plan
+}
+
+pub fn path(points: [(Int, Int)]) -> List<Square> { points.map(((x, y)) => square(x, y)) }
+
+// A furnished plan with a few things in the way, which is the same for the same seed.
+pub fn random_plan(seed: u32) -> Plan {
+  var dice = random.new(seed)
+  var plan = Plan(Room { columns: 9 + dice.below(4), rows: 6 + dice.below(3) })
+  kinds: List<Kind> = [
+    :chair, :chair, :wash, :pack, :sterilize, :store, :entrance, :reception, :cabinet,
+  ]
+  for kind in kinds {
+    for _ in 0..20 {
+      corner = square(1 + dice.below(plan.room.columns - 2), 1 + dice.below(plan.room.rows - 2))
+      plan.put(Piece { kind, corner, facing: Direction.all[dice.below(4)] }) catch _ { continue }
+      if dice.below(2) == 0 { plan.add_plumbing(corner) }
+      break
+    }
+  }
+
+  for _ in 0..dice.below(14) {
+    at = square(dice.below(plan.room.columns), dice.below(plan.room.rows))
+    plan.add_partition(edge(at, at.toward(Direction.all[dice.below(4)])))
+  }
+
+  plan.set_sterilizer_plumbed(dice.below(2) == 0)
+  plan
+}

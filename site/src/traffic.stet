@@ -1,0 +1,38 @@
+// Who walks where. This is what the routes add up to, once it no longer matters which chair each
+// one serves.
+import ./grid { Edge, Square, edge }
+
+pub table Flow | label: Str {
+  used         | "Used trays"
+  clean        | "Clean trays"
+  visitors     | "Visitors"
+}
+
+pub type Traffic {
+  pub readonly steps: Map<Edge, Set<Flow>> = Map(),
+  pub readonly squares: Map<Square, Set<Flow>> = Map(),
+  // The squares that a walk goes through without stopping.
+  passed: Set<Square> = Set(),
+}
+
+pub fn Traffic.new() -> Traffic { Traffic {} }
+
+pub fn Traffic.add(edit self, flow: Flow, walk: [Square]) {
+  for index, square in walk {
+    @squares.get_or_insert(square, Set()).add(flow)
+    if index > 0 {
+      @steps.get_or_insert(edge(walk[index - 1], square), Set()).add(flow)
+    }
+
+    if 0 < index < walk.size - 1 { @passed.add(square) }
+  }
+}
+
+// How much it would add to the conflicts, and to the clutter, for a flow to take this step.
+pub fn Traffic.cost_of_step(self, flow: Flow, from: Square, to: Square) -> Int {
+  if @steps.get(edge(from, to)) is some(flows) {
+    return if flows.has(flow) { 0 } else { 1000 }
+  }
+
+  if @squares.get(to) is some(flows) and not flows.has(flow) { 500 } else { 3 }
+}
