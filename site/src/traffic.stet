@@ -36,3 +36,10 @@ pub fn Traffic.cost_of_step(self, flow: Flow, from: Square, to: Square) -> Int {
 
   if @squares.get(to) is some(flows) and not flows.has(flow) { 500 } else { 3 }
 }
+
+// Whether two kinds of traffic are on this square. A used tray has to end where a clean one begins,
+// at the sterilizer and at each chair, so that alone isn't a meeting.
+pub fn Traffic.is_meeting(self, square: Square) -> Bool {
+  flows = @squares.get(square) else return false
+  flows.size > 1 and (flows.has(:visitors) or @passed.has(square))
+}

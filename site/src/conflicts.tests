@@ -1,0 +1,96 @@
+import ./grid { edge, square }
+import ./routes { Leg, trace_routes }
+import ./sketch { path, random_plan }
+
+fn traffic_of(walks: [(Flow, List<Square>)]) -> Traffic {
+  var traffic = Traffic()
+  for (flow, squares) in walks { traffic.add(flow, squares) }
+  traffic
+}
+
+fn along_row(y: Int, from: Int, to: Int) -> List<Square> {
+  List.filled_by((to - from).abs() + 1, i => square(if from < to { from + i } else { from - i }, y))
+}
+
+fn lengths(traffic: Traffic) -> List<Int> {
+  find_conflicts(traffic).all().map(conflict => conflict.steps().size)
+}
+
+test "a corridor is one conflict, whichever way and however many routes go down it" {
+  traffic = traffic_of([
+    (:used, along_row(0, 0, 6)),
+    (:used, along_row(0, 2, 6)),
+    (:clean, along_row(0, 5, 1)),
+    (:visitors, along_row(0, 4, 9)),
+  ])
+  expect lengths(traffic) == [5]
+  expect find_conflicts(traffic).all()[0].meetings(traffic) == [
+    Meeting { first: :used, second: :clean, steps: 4 },
+    Meeting { first: :used, second: :visitors, steps: 2 },
+    Meeting { first: :clean, second: :visitors, steps: 1 },
+  ]
+}
+
+test "routes that part and meet again have two conflicts" {
+  detour = path([(0, 0), (1, 0), (1, 1), (2, 1), (2, 0), (3, 0), (4, 0)])
+  expect lengths(traffic_of([(:used, along_row(0, 0, 4)), (:visitors, detour)])) == [2, 1]
+}
+
+test "routes that meet on one square cross there" {
+  traffic = traffic_of([(:used, along_row(1, 0, 2)), (:clean, path([(1, 0), (1, 1), (1, 2)]))])
+  expect find_conflicts(traffic).all() == [Conflict.crossing(square(1, 1))]
+}
+
+test "routes of one kind, and routes in lanes side by side, don't conflict" {
+  expect lengths(traffic_of([(:used, along_row(0, 0, 4)), (:used, along_row(0, 4, 0))])) == []
+  expect lengths(traffic_of([(:used, along_row(0, 0, 4)), (:clean, along_row(1, 0, 4))])) == []
+}
+
+test "a handover isn't a conflict, unless someone else is there" {
+  handover: List<(Flow, List<Square>)> = [(:used, along_row(1, 0, 2)), (:clean, along_row(1, 2, 4))]
+  through = path([(2, 0), (2, 1), (2, 2)])
+  expect lengths(traffic_of(handover)) == []
+  expect lengths(traffic_of(handover + [(:used, through)])) == [0]
+  expect lengths(traffic_of(handover + [(:visitors, path([(2, 0), (2, 1)]))])) == [0]
+}
+
+// A slow model, which compares every two legs, and joins places up by relabeling them.
+fn model_lengths(legs: [Leg]) -> List<Int> {
+  var labels = Map<Square, Int>(), shared = Set<Edge>()
+  for a in legs {
+    for b in legs {
+      if a.flow == b.flow { continue }
+      for i, here in a.squares {
+        j = b.squares.find(here) else continue
+        is_handover = a.flow != :visitors
+          and b.flow != :visitors
+          and (i == 0 or i == a.steps())
+          and (j == 0 or j == b.steps())
+        if not is_handover { labels[here] = here.x * 100 + here.y }
+        if i > 0 and b.squares.find(a.squares[i - 1]) is some(k) and (k - j).abs() == 1 {
+          shared.add(edge(a.squares[i - 1], here))
+        }
+      }
+    }
+  }
+
+  for step in shared {
+    for end in [step.first, step.second] { labels[end] = end.x * 100 + end.y }
+  }
+
+  for step in shared {
+    (kept, lost) = (copy labels[step.first], copy labels[step.second])
+    for place in labels.keys() {
+      if labels[place] == lost { labels[place] = kept }
+    }
+  }
+
+  var sizes = Map.of(labels.values(), label => (label, 0))
+  for step in shared { sizes[labels[step.first]] += 1 }
+  sizes.values().sorted().reversed()
+}
+
+test "the conflicts of a whole plan are those of the slow model" (seed: u32) {
+  routes = trace_routes(random_plan(seed))
+  expect lengths(routes.traffic) == model_lengths(routes.legs())
+}
