@@ -1,5 +1,6 @@
 // The things that stand on the floor, and the squares from which people use them.
 import json { Json }
+import ./floor { Floor }
 import ./grid { Direction, Edge, Square, edge, square }
 
 // A piece's width runs along its front. A floor has at most one piece of a kind that's unique.
@@ -61,7 +62,9 @@ pub fn Piece.turned(self) -> Piece { Piece { ..self, facing: @facing.clockwise()
 // A square where someone stands to use a piece, and the square of the piece that they reach into.
 pub data Spot { stand: Square, reach: Square }
 
-pub fn Spot.gap(self) -> Edge { edge(@stand, @reach) }
+pub fn Spot.is_free(self, floor: Floor) -> Bool {
+  floor.open.has(@stand) and not floor.partitions.has(edge(@stand, @reach))
+}
 
 // Trays are handed over behind a chair's headrest, and in front of a station.
 pub fn Piece.tray_spot(self) -> Spot {

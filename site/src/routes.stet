@@ -2,7 +2,7 @@
 import ./floor { Floor }
 import ./grid { Square }
 import ./lane
-import ./piece { Kind, Piece, Spot }
+import ./piece { Kind, Piece }
 import ./plan { Plan }
 import ./traffic { Flow, Traffic }
 
@@ -115,7 +115,7 @@ fn carry(floor: Floor, flow: Flow, from: Piece, to: Piece, edit traffic: Traffic
   }
 
   for piece in [from, to] {
-    if not is_free(floor, piece.tray_spot()) { fail Problem.no_room_for_trays(piece) }
+    if not piece.tray_spot().is_free(floor) { fail Problem.no_room_for_trays(piece) }
   }
 
   (start, end) = (from.tray_spot().stand, to.tray_spot().stand)
@@ -147,7 +147,7 @@ fn visit_to(plan: Plan, floor: Floor, chair: Piece, edit traffic: Traffic) -> Ro
 fn show_in(floor: Floor, from: Piece, start: Square, to: Piece, traffic: Traffic) -> Leg {
   claim if succeeds { is_direct(floor, result.squares) }
 
-  spots = to.visitor_spots().filter(spot => is_free(floor, spot))
+  spots = to.visitor_spots().filter(spot => spot.is_free(floor))
   if spots.is_empty() { fail Problem.no_room_for_visitors(to) }
 
   steps = floor.distances_to(start).steps
@@ -156,10 +156,6 @@ fn show_in(floor: Floor, from: Piece, start: Square, to: Piece, traffic: Traffic
   squares = lane.quietest_walk(floor, start, nearest.stand, :visitors, traffic)
     else panic("a spot that was reached has no walk")
   Leg { flow: :visitors, from, to, squares }
-}
-
-fn is_free(floor: Floor, spot: Spot) -> Bool {
-  floor.open.has(spot.stand) and not floor.partitions.has(spot.gap())
 }
 
 fn find(plan: Plan, kind: Kind) -> Piece { plan.find(kind) else fail Problem.missing(kind) }

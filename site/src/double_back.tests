@@ -1,0 +1,27 @@
+import ./piece { Kind }
+import ./sketch { sketch }
+
+fn turns(rows: [Str]) -> List<(Kind, Int)> {
+  find_double_backs(sketch(rows)).map(turn => (turn.station.kind, turn.steps))
+}
+
+fn turns_along(counter: Str) -> List<(Kind, Int)> { turns([counter, "........", "........"]) }
+
+test "a counter that runs one way never doubles back" {
+  expect turns_along("W.PZ...S") == [] and turns_along("S..Z.P.W") == []
+}
+
+test "each turn is found, with the distance that's walked back" {
+  expect turns_along("W..Z.P.S") == [(Kind.pack, 2), (:sterilize, 2)]
+  expect turns_along("S..WP.Z.") == [(Kind.sterilize, 2)]
+  expect turns_along("P..W.Z.S") == [(Kind.pack, 3)]
+}
+
+test "going round a galley isn't doubling back" {
+  expect turns(["W..P..", "......", "......", "s..z.."]) == []
+}
+
+test "a station that's missing or blocked has no turn" {
+  expect turns_along("W..Z.P..") == [(Kind.pack, 2)]
+  expect turns(["W..Z.P.S", ".....#..", "........"]) == []
+}
