@@ -138,3 +138,34 @@ pub fn Plan.resize(edit self, room: Room) {
   @partitions.retain(line => room.has_edge(line))
   @plumbing.retain(square => room.has(square))
 }
+
+// Two stations change places. Each takes the other's square, and faces the way that the other did.
+pub fn Plan.swap(edit self, first: Kind, second: Kind) {
+  require first.is_station() and second.is_station() and first != second
+  claim if fails { identical(self, old self) }
+  claim identical(self, Plan { ..old self, pieces: @pieces })
+  claim if succeeds {
+    @pieces
+      == (old @pieces).map(piece => Piece { ..piece, kind: exchanged(piece.kind, first, second) })
+  }
+
+  // A station that needs water either stays where it was, or lands on plumbing.
+  claim every piece in @pieces {
+    if @needs_water(piece.kind) { (old @pieces).has(piece) or @plumbing.has(piece.corner) }
+  }
+
+  for (moving, target) in [(first, second), (second, first)] {
+    place = @find(target) else fail SwapRefusal.missing(target)
+    if @needs_water(moving) and not @plumbing.has(place.corner) {
+      fail SwapRefusal.would_be_dry(moving)
+    }
+  }
+
+  @pieces = @pieces.map(piece => Piece { ..piece, kind: exchanged(piece.kind, first, second) })
+}
+
+pub type SwapRefusal = missing(Kind) | would_be_dry(Kind)
+
+fn exchanged(kind: Kind, first: Kind, second: Kind) -> Kind {
+  if kind == first { second } else if kind == second { first } else { kind }
+}

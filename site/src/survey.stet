@@ -1,0 +1,51 @@
+// All that the page has to say about one layout.
+import ./conflicts { Conflicts, find_conflicts }
+import ./double_back { DoubleBack, find_double_backs }
+import ./plan { Plan }
+import ./routes { Routes, trace_routes }
+
+pub data Survey {
+  plan: Plan,
+  routes: Routes,
+  conflicts: Conflicts,
+  double_backs: List<DoubleBack>,
+  score: Score,
+}
+
+// The lengths are in steps. `carried` is one circuit for each chair's tray.
+pub data Score {
+  dry_stations: Size,
+  conflicts: Size,
+  shared: Size,
+  doubled_back: Size,
+  carried: Size,
+}
+
+pub fn survey(plan: Plan) -> Survey {
+  claim identical(result.plan, plan)
+
+  routes = trace_routes(plan)
+  conflicts = find_conflicts(routes.traffic)
+  double_backs = find_double_backs(plan)
+  score = Score {
+    dry_stations: plan.dry_stations().size,
+    conflicts: conflicts.count(),
+    shared: conflicts.shared_steps(),
+    doubled_back: double_backs.sum(turn => turn.steps),
+    carried: routes.trays.sum(route => route.legs.sum(leg => leg.steps())),
+  }
+
+  Survey { plan, routes, conflicts, double_backs, score }
+}
+
+// Lower is better. Length comes before the number of conflicts, since joining two stretches into
+// one longer one lowers that number without helping anyone.
+pub fn Score.rank(self) -> (Int, Int, Int, Int) {
+  (@dry_stations, @shared + @doubled_back, @conflicts, @carried)
+}
+
+pub type Verdict = better | same | worse
+
+pub fn Score.compared_with(self, other: Score) -> Verdict {
+  if @rank() < other.rank() { :better } else if @rank() == other.rank() { :same } else { :worse }
+}

@@ -1,0 +1,70 @@
+import ./grid { square }
+import ./sketch { random_plan, sketch }
+import ./survey { Score }
+
+// The chair's trays are handed over at the left end of the counter's aisle.
+fn office(counter: Str) -> Plan {
+  sketch([counter, "........", "C.......", "........", "........"])
+}
+
+fn names(trials: Trials) -> List<Text> {
+  trials.suggestions.map(tried => "{tried.swap.first.name} {tried.swap.second.name}")
+}
+
+test "a layout's score is worked out from its routes" {
+  // Used trays go out to column 6 and back to 5, and clean ones on to 7 and all the way home.
+  expected = Score { dry_stations: 0, conflicts: 1, shared: 6, doubled_back: 2, carried: 16 }
+  expect survey(office("....WZPS")).score == expected
+}
+
+test "the swap that straightens the counter comes first" {
+  trials = try_swaps(office("....SPZW"))
+  expect names(trials)[0] == "pack sterilize"
+  expect trials.suggestions[0].survey.score.doubled_back == 0
+  expect trials.suggestions[0].survey.plan.find(:pack)?.corner == square(6, 0)
+}
+
+test "the washing station only moves to plumbing" {
+  var plan = office("....WZPS")
+  expect try_swaps(plan).ruled_out.map(tried => tried.reason)
+    == List.filled(3, SwapRefusal.would_be_dry(:wash))
+  plan.add_plumbing(square(7, 0))
+  expect names(try_swaps(plan)).sorted()
+    == ["pack sterilize", "pack store", "sterilize store", "wash store"]
+}
+
+test "a plumbed-in sterilizer only moves to plumbing too" {
+  var plan = office("....WZPS")
+  plan.add_plumbing(square(5, 0))
+  plan.set_sterilizer_plumbed(true)
+  expect names(try_swaps(plan)).sorted() == ["pack store", "wash sterilize"]
+}
+
+test "a swap that brings a dry washing station to water beats any other" {
+  var plan = office("....SZPW")
+  plan.remove_plumbing(square(7, 0))
+  plan.add_plumbing(square(5, 0))
+  expect names(try_swaps(plan))[0] == "wash sterilize"
+}
+
+test "there's no swap with a station that hasn't been placed" {
+  trials = try_swaps(office("....WZP."))
+  expect trials.ruled_out.count(tried => tried.reason == :missing(:store)) == 3
+}
+
+test "a swap is ruled out only for water, and never loses a route" (seed: u32) {
+  plan = random_plan(seed)
+  (trials, before) = (try_swaps(plan), survey(plan))
+  for tried in trials.ruled_out {
+    :would_be_dry(kind) = tried.reason else continue
+    other = if kind == tried.swap.first { tried.swap.second } else { tried.swap.first }
+    expect plan.needs_water(kind)
+      and plan.find(other) is some(place)
+      and not plan.plumbing.has(place.corner)
+  }
+
+  for tried in trials.suggestions {
+    expect tried.survey.routes.trays.size == before.routes.trays.size
+    expect tried.survey.score.dry_stations <= before.score.dry_stations
+  }
+}
