@@ -67,6 +67,10 @@ pub fn Plan.index_at(self, square: Square) -> Size? {
 // Chairs are numbered from 1 in this order, which is the order that they were placed in.
 pub fn Plan.chairs(self) -> List<Piece> { @pieces.filter(piece => piece.kind == :chair) }
 
+pub fn Plan.chair_number(self, piece: Piece) -> Int? {
+  @chairs().find(piece).map(index => index + 1)
+}
+
 pub fn Plan.needs_water(self, kind: Kind) -> Bool {
   kind == :wash or (kind == :sterilize and @is_sterilizer_plumbed)
 }

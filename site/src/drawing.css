@@ -1,0 +1,16 @@
+/* The outer wall lies just outside the view box, so that the box is exactly the floor. */
+.drawing { display: block; width: 100%; overflow: visible; user-select: none; }
+
+.ground { fill: var(--floor); }
+.grid-line { stroke: var(--grid); }
+.wall { fill: none; stroke: var(--ink); stroke-width: 8; }
+.partition { stroke: var(--ink); stroke-width: 6; stroke-linecap: round; }
+.doorway { stroke: var(--floor); stroke-width: 18; }
+
+.plumbing rect { fill: none; stroke: var(--water); stroke-width: 2; stroke-dasharray: 4 3; }
+.plumbing path { fill: var(--water); }
+
+.line { fill: none; stroke: var(--flow); stroke-width: 4; stroke-linecap: round; }
+.arrows { fill: var(--flow); }
+.stop { fill: var(--floor); stroke: var(--flow); stroke-width: 3; }
+.visitors .line { stroke-width: 2.5; }
