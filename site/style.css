@@ -8,6 +8,8 @@
   --visitors: light-dark(#6748c9, #b7a3ff);
   --water: light-dark(#1f7fd6, #66b8ff);
   --conflict: light-dark(#ffc933, #c99700);
+  --conflict-solid: #ffc21a;
+  --on-conflict: #2b2100;
 
   --ink: light-dark(#2b3138, #e3e1dc);
   --floor: light-dark(#fffefb, #1c1f22);
@@ -25,4 +27,3 @@
 .clean { --flow: var(--clean); }
 .visitors { --flow: var(--visitors); }
 
-main.flow { max-width: 84rem; }

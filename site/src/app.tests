@@ -9,3 +9,40 @@ test "the first screen draws three chairs, four stations and their routes" {
   expect tab.count(css(".lane.used")) == 9 and tab.count(css(".lane.clean")) == 6
   expect tab.count(css(".lane.visitors")) == 6
 }
+
+test "the example's conflicts are listed with their lengths, and add up to the totals" {
+  tab = open_tab("/")
+  expect tab.texts(css(".totals dd")) == ["5", "3.6 m", "2.4 m"]
+  expect tab.texts(css(".findings strong")) == [
+    "Shared stretch near Chair 1",
+    "Shared stretch near Pack",
+    "Shared stretch near Chair 2",
+    "Crossing near Chair 3",
+    "Crossing near Chair 3",
+    "Doubles back at Pack",
+    "Doubles back at Sterilize",
+  ]
+  expect tab.texts(css(".findings .length")) == ["1.8 m", "1.2 m", "0.6 m", "1.2 m", "1.2 m"]
+  expect tab.texts(css(".findings li:first-child small")) == [
+    "Used trays and clean trays share 1.8 m",
+    "Used trays and visitors share 1.8 m",
+    "Clean trays and visitors share 1.8 m",
+  ]
+}
+
+test "pointing at a finding lights its stretch of floor" {
+  tab = open_tab("/")
+  expect tab.count(css(".band.lit")) == 0
+  tab.hover(css(".findings li", showing: "near Pack"))
+
+  // From in front of Pack, in column 13, to in front of Sterilize, in column 15.
+  expect tab.attribute(css(".band.lit .stretch"), "d") == "M870 90L930 90M810 90L870 90"
+}
+
+test "the legend picks out one kind of route, and lets go of it again" {
+  tab = open_tab("/")
+  tab.click("Clean trays")
+  expect tab.count(css(".lane.faded")) == 15 and tab.count(css(".lane.clean.faded")) == 0
+  tab.click("Clean trays")
+  expect tab.count(css(".lane.faded")) == 0
+}

@@ -20,6 +20,13 @@ pub fn Conflict.squares(self) -> List<Square> {
   }
 }
 
+// The square that's nearest to all the others, where a label can go.
+pub fn Conflict.middle(self) -> Square {
+  squares = @squares()
+  squares.min_by(a => squares.sum(b => (a.x - b.x).abs() + (a.y - b.y).abs()))
+    else panic("a conflict has no squares")
+}
+
 pub data Conflicts { stretches: List<Stretch>, crossings: List<Square> }
 
 pub fn Conflicts.count(self) -> Int { @stretches.size + @crossings.size }

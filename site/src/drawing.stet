@@ -3,11 +3,18 @@ import ./furniture { Furniture }
 import ./grid
 import ./piece { Piece }
 import ./plan { Plan, Room }
-import ./routes { Leg }
-import ./shapes { side }
+import ./routes { Route }
+import ./shapes { middle, side }
 import ./survey { Survey }
+import ./traffic { Flow }
+import ./wording { Finding }
 
-pub view Drawing(survey: Survey, label: Str) {
+// The one thing to pick out, while the rest fades.
+pub type Spotlight = nothing | finding(letter: Text) | flow(Flow) | chair(Piece)
+
+pub view Drawing(survey: Survey, label: Str, spotlight: Spotlight = :nothing) {
+  live findings = wording.findings_of(survey)
+
   plan = survey.plan
 
   <svg
@@ -18,7 +25,10 @@ pub view Drawing(survey: Survey, label: Str) {
   >
     <Ground room={plan.room}/>
     <OuterWall plan={plan}/>
-    for index, leg in survey.routes.legs() key index { <Lane leg={leg}/> }
+    for finding in @findings { <Band finding={finding} spotlight={spotlight}/> }
+    for index, route in survey.routes.visits + survey.routes.trays key index {
+      <Lanes route={route} spotlight={spotlight}/>
+    }
     for index, piece in plan.pieces key index {
       <Furniture
         piece={piece}
@@ -30,6 +40,7 @@ pub view Drawing(survey: Survey, label: Str) {
       <path class="partition" d={shapes.partition_path(line)}/>
     }
     <Plumbing plan={plan}/>
+    for finding in @findings { <Badge finding={finding}/> }
   </svg>
 }
 
@@ -69,13 +80,56 @@ view Plumbing(plan: Plan) {
   }
 }
 
-view Lane(leg: Leg) {
-  <g class="lane {leg.flow.name}">
-    <path class="line" d={shapes.lane_path(leg.flow, leg.squares)}/>
-    <path class="arrows" d={shapes.arrows_path(leg.flow, leg.squares)}/>
-    for index, end in [leg.squares[0], leg.squares[leg.steps()]] key index {
-      (x, y) = shapes.lane_point(leg.flow, end)
-      <circle class="stop" cx={x} cy={y} r="5"/>
+view Lanes(route: Route, spotlight: Spotlight) {
+  for index, leg in route.legs key index {
+    is_faded = match spotlight {
+      :flow(flow) => flow != leg.flow
+      :chair(chair) => chair != route.chair
+      :nothing | :finding(_) => false
     }
+    <g class="lane {leg.flow.name}" class.faded={is_faded}>
+      <path class="line" d={shapes.lane_path(leg.flow, leg.squares)}/>
+      <path class="arrows" d={shapes.arrows_path(leg.flow, leg.squares)}/>
+      for which, end in [leg.squares[0], leg.squares[leg.steps()]] key which {
+        (x, y) = shapes.lane_point(leg.flow, end)
+        <circle class="stop" cx={x} cy={y} r="5"/>
+      }
+    </g>
+  }
+}
+
+// The patch of floor that a finding is about.
+view Band(finding: Finding, spotlight: Spotlight) {
+  <g class="band" class.lit={spotlight == :finding(finding.letter)}>
+    match finding.subject {
+      :conflict(:shared(stretch)) => <path class="stretch" d={shapes.steps_path(stretch.steps)}/>
+      :conflict(:crossing(square)) => <circle
+        class="crossing"
+        cx={middle(square.x)}
+        cy={middle(square.y)}
+        r="25"
+      />
+      :double_back(turn) => {
+        stand = turn.station.tray_spot().stand
+        <circle class="turn" cx={middle(stand.x)} cy={middle(stand.y)} r="27"/>
+      }
+    }
+  </g>
+}
+
+// The letter sits toward a corner of its square, clear of the lanes.
+view Badge(finding: Finding) {
+  (square, across, down) = match finding.subject {
+    :conflict(conflict) => (conflict.middle(), -21, 26)
+    :double_back(turn) => (turn.station.corner, 28, -24)
+  }
+
+  <g
+    class="letter"
+    class.turning={finding.subject is :double_back(_)}
+    transform="translate({middle(square.x) + across} {middle(square.y) + down})"
+  >
+    <circle r="12"/>
+    <text y="5">{finding.letter}</text>
   </g>
 }

@@ -4,17 +4,17 @@ import ./floor { Floor }
 import ./grid { Direction, Edge, Square, edge, square }
 
 // A piece's width runs along its front. A floor has at most one piece of a kind that's unique.
-pub table Kind | label: Str  | full_name: Str    | width: Int | depth: Int | is_unique: Bool {
-  chair        | "Chair"     | "Chair"           | 2          | 3          | false
-  wash         | "Wash"      | "Washing station" | 1          | 1          | true
-  pack         | "Pack"      | "Packing station" | 1          | 1          | true
-  sterilize    | "Sterilize" | "Sterilizer"      | 1          | 1          | true
-  store        | "Store"     | "Storage station" | 1          | 1          | true
-  worktop      | "Worktop"   | "Worktop"         | 1          | 1          | false
-  cabinet      | "Cabinet"   | "Cabinet"         | 2          | 1          | false
-  bench        | "Bench"     | "Bench"           | 2          | 1          | false
-  reception    | "Reception" | "Reception desk"  | 2          | 1          | true
-  entrance     | "Entrance"  | "Entrance"        | 1          | 1          | true
+pub table Kind | label: Str  | noun: Str         | width: Int | depth: Int | is_unique: Bool {
+  chair        | "Chair"     | "chair"           | 2          | 3          | false
+  wash         | "Wash"      | "washing station" | 1          | 1          | true
+  pack         | "Pack"      | "packing station" | 1          | 1          | true
+  sterilize    | "Sterilize" | "sterilizer"      | 1          | 1          | true
+  store        | "Store"     | "storage station" | 1          | 1          | true
+  worktop      | "Worktop"   | "worktop"         | 1          | 1          | false
+  cabinet      | "Cabinet"   | "cabinet"         | 2          | 1          | false
+  bench        | "Bench"     | "bench"           | 2          | 1          | false
+  reception    | "Reception" | "reception desk"  | 2          | 1          | true
+  entrance     | "Entrance"  | "entrance"        | 1          | 1          | true
 }
 
 pub Kind is Json

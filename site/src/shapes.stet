@@ -26,6 +26,15 @@ pub fn partition_path(line: Edge) -> Text {
   "M{line.second.x * side} {line.second.y * side}{if line.first.y == line.second.y { "v" } else { "h" }}{side}"
 }
 
+// Joins the middles of each edge's two squares.
+pub fn steps_path(steps: [Edge]) -> Text {
+  steps
+    .map(
+      step => "M{middle(step.first.x)} {middle(step.first.y)}L{middle(step.second.x)} {middle(step.second.y)}"
+    )
+    .join("")
+}
+
 // Each flow keeps to its own part of a square, so that all three show where they share a corridor.
 table offset_of(flow: Flow) -> Int {
   :used     => -13

@@ -1,0 +1,70 @@
+// The figures and findings that go beside the plan.
+import icons { Icon }
+import ./drawing { Spotlight }
+import ./grid { meters }
+import ./survey { Score, Survey }
+import ./traffic { Flow }
+import ./wording { Finding }
+
+pub view Report(survey: Survey, edit spotlight: Spotlight) {
+  live findings = wording.findings_of(survey)
+  live warnings = wording.warnings_of(survey)
+
+  <aside class="report" aria-label="Findings">
+    <Totals score={survey.score}/>
+    <div class="scroller">
+      for warning in @warnings { <p class="alert warning">{warning}</p> }
+      <ol class="findings">
+        for finding in @findings {
+          <FindingRow finding={finding} spotlight={edit @spotlight}/>
+        }
+      </ol>
+      if @findings.is_empty() and @warnings.is_empty() {
+        <p class="alert success">
+          <Icon name={icons.check}/>"No routes meet, and the counter runs one way."
+        </p>
+      }
+    </div>
+  </aside>
+}
+
+view Totals(score: Score) {
+  <dl class="totals">
+    <div><dt>"Conflicts"</dt><dd>"{score.conflicts}"</dd></div>
+    <div><dt>"Shared floor"</dt><dd>{meters(score.shared)}</dd></div>
+    <div><dt>"Doubling back"</dt><dd>{meters(score.doubled_back)}</dd></div>
+  </dl>
+}
+
+view FindingRow(finding: Finding, edit spotlight: Spotlight) {
+  <li
+    on.pointerenter={@spotlight = :finding(finding.letter)}
+    on.pointerleave={@spotlight = :nothing}
+  >
+    <span class="letter" class.turning={finding.subject is :double_back(_)}>{finding.letter}</span>
+    <div>
+      <strong>{finding.title}</strong>
+      for detail in finding.details { <small>{detail}</small> }
+    </div>
+    if finding.length is some(length) { <span class="length">{length}</span> }
+  </li>
+}
+
+// The key to the colors, which also picks out one kind of traffic.
+pub view Legend(edit spotlight: Spotlight) {
+  <div class="legend" role="group" aria-label="Show one kind of route">
+    for flow in Flow.all {
+      is_lit = @spotlight == :flow(flow)
+      <button
+        class="ghost small {flow.name}"
+        aria-pressed={is_lit}
+        on.click={@spotlight = if is_lit { :nothing } else { :flow(flow) }}
+      >
+        <span class="swatch"></span>{flow.label}
+      </button>
+    }
+    <span class="key"><span class="patch"></span>"Routes meet"</span>
+    <span class="key"><span class="ring"></span>"Doubles back"</span>
+    <span class="key"><span class="pipe"></span>"Plumbing"</span>
+  </div>
+}

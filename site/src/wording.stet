@@ -1,0 +1,117 @@
+// What the page calls things, and how it explains what it finds.
+import ./conflicts { Conflict, Meeting }
+import ./double_back { DoubleBack }
+import ./grid { Square, meters }
+import ./piece { Piece }
+import ./plan { Plan }
+import ./routes { Problem }
+import ./survey { Survey }
+
+// A short name, such as "Chair 2" or "Wash".
+pub fn name_of(plan: Plan, piece: Piece) -> Text {
+  if plan.chair_number(piece) is some(number) { "Chair {number}" } else { piece.kind.label }
+}
+
+// A name for the middle of a sentence, such as "chair 2" or "the washing station".
+fn phrase_for(plan: Plan, piece: Piece) -> Text {
+  if plan.chair_number(piece) is some(number) { "chair {number}" } else { "the {piece.kind.noun}" }
+}
+
+// Findings are lettered A to Z, and then AA, AB and so on, since the chairs have the numbers.
+pub fn letter(index: Int) -> Text {
+  last = "{Char(u8(65 + index % 26))}"
+  if index < 26 { last } else { letter(index / 26 - 1) + last }
+}
+
+pub type Subject = conflict(Conflict) | double_back(DoubleBack)
+
+pub data Finding {
+  key letter: Text,
+  subject: Subject,
+  title: Text,
+  length: Text?,
+  details: List<Text>,
+}
+
+pub fn findings_of(survey: Survey) -> List<Finding> {
+  var findings = List<Finding>()
+  for conflict in survey.conflicts.all() {
+    place = nearest_landmark(survey.plan, conflict.middle())
+    steps = conflict.steps().size
+    findings.push(Finding {
+      letter: letter(findings.size),
+      subject: :conflict(conflict),
+      title: if conflict is :crossing(_) {
+        "Crossing near {place}"
+      } else {
+        "Shared stretch near {place}"
+      },
+      length: if steps > 0 { meters(steps) } else { none },
+      details: conflict.meetings(survey.routes.traffic).map(describe_meeting),
+    })
+  }
+
+  for turn in survey.double_backs {
+    (before, station, after) =
+      (turn.before.kind.label, turn.station.kind.label, turn.after.kind.label)
+    findings.push(Finding {
+      letter: letter(findings.size),
+      subject: :double_back(turn),
+      title: "Doubles back at {station}",
+      length: meters(turn.steps),
+      details: ["{station} isn't on the way from {before} to {after}"],
+    })
+  }
+
+  findings
+}
+
+fn describe_meeting(meeting: Meeting) -> Text {
+  who = "{meeting.first.label} and {meeting.second.label.lower_ascii()}"
+  if meeting.steps == 0 { "{who} cross" } else { "{who} share {meters(meeting.steps)}" }
+}
+
+fn nearest_landmark(plan: Plan, square: Square) -> Text {
+  landmarks = plan.pieces.filter(piece => piece.kind is not :worktop | :cabinet | :bench)
+  nearest = landmarks.min_by(piece => {
+    place = if piece.kind == :chair { piece.tray_spot().reach } else { piece.corner }
+    (place.x - square.x).pow(2) + (place.y - square.y).pow(2)
+  })
+
+  name_of(plan, nearest else panic("routes met on a floor with no stops"))
+}
+
+// What has to be put right before the figures tell the whole story.
+pub fn warnings_of(survey: Survey) -> List<Text> {
+  plan = survey.plan
+  var warnings = List<Text>()
+  if plan.chairs().is_empty() { warnings.push("Place a chair. Every route serves one.") }
+
+  needed: List<piece.Kind> = piece.stations + [:entrance]
+  missing = needed.filter(kind => plan.find(kind) is none).map(kind => kind.label)
+  if not missing.is_empty() { warnings.push("Still to place: {missing.join(", ")}.") }
+
+  for problem in survey.routes.problems {
+    if describe_problem(plan, problem) is some(sentence) { warnings.push(sentence) }
+  }
+
+  for station in plan.dry_stations() {
+    warnings.push("The {station.kind.noun} needs water, but isn't on plumbing.")
+  }
+
+  warnings
+}
+
+// Missing pieces are left out here, since they're listed together.
+fn describe_problem(plan: Plan, problem: Problem) -> Text? {
+  match problem {
+    :missing(_) => none
+    :no_room_for_trays(piece) if piece.kind == :chair => "Trays can't reach {phrase_for(plan, piece)}. Clear the square behind its headrest, or turn it."
+    :no_room_for_trays(piece) =>
+      "Trays can't reach {phrase_for(plan, piece)}. Clear the square in front of it, or turn it."
+    :no_room_for_visitors(piece) => "Visitors have nowhere to stand at {phrase_for(plan, piece)}."
+    :no_way(from, to) => "There's no way from {phrase_for(plan, from)} to {phrase_for(plan, to)}."
+  }
+}
+
+expect [0, 25, 26, 27, 52].map(letter) == ["A", "Z", "AA", "AB", "BA"]
