@@ -24,6 +24,8 @@ pub const stations: List<Kind> = [:wash, :pack, :sterilize, :store]
 
 pub fn Kind.is_station(self) -> Bool { self is :wash | :pack | :sterilize | :store }
 
+pub fn Kind.is_counter(self) -> Bool { @is_station() or self == :worktop }
+
 // `corner` is the top left square that it covers. A chair faces the way that a patient's feet
 // point.
 pub data Piece { kind: Kind, corner: Square, facing: Direction = :south }
@@ -58,6 +60,10 @@ pub fn Piece.is_cut_by(self, partition: Edge) -> Bool {
 pub fn Piece.blocks(self, square: Square) -> Bool { @kind != :entrance and @covers(square) }
 
 pub fn Piece.turned(self) -> Piece { Piece { ..self, facing: @facing.clockwise() } }
+
+pub fn Piece.moved(self, right: Int, down: Int) -> Piece {
+  Piece { ..self, corner: square(@corner.x + right, @corner.y + down) }
+}
 
 // A square where someone stands to use a piece, and the square of the piece that they reach into.
 pub data Spot { stand: Square, reach: Square }

@@ -109,6 +109,17 @@ pub fn Plan.put(edit self, piece: Piece, replacing: Size? = none) {
   if replacing is some(index) { @pieces[index] = piece } else { @pieces.push(piece) }
 }
 
+// Two parts of the counter change places. This is the dentist's own move, so unlike `swap` it lets
+// her take a station off the plumbing.
+pub fn Plan.exchange(edit self, first: Size, second: Size) {
+  require first < @pieces.size and second < @pieces.size
+  require @pieces[first].kind.is_counter() and @pieces[second].kind.is_counter()
+
+  (a, b) = (copy @pieces[first], copy @pieces[second])
+  @pieces[first] = Piece { ..b, kind: a.kind }
+  @pieces[second] = Piece { ..a, kind: b.kind }
+}
+
 pub fn Plan.remove(edit self, index: Size) { _ = @pieces.remove(index) }
 
 // This does nothing on the outer wall, or through the middle of a piece.

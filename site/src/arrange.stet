@@ -1,0 +1,63 @@
+// Moving, turning and adding pieces in the way that a person would expect. Each function returns
+// the piece as it now stands.
+import ./grid { Direction }
+import ./piece { Piece }
+import ./plan { Plan, Refusal, Room, most_columns }
+
+// A part of the counter that's dropped on another changes places with it.
+pub fn move_piece(edit plan: Plan, index: Size, moved: Piece) -> Piece {
+  if moved.kind.is_counter()
+      and plan.index_at(moved.corner) is some(other)
+      and plan.pieces[other].kind.is_counter() {
+    plan.exchange(index, other)
+  } else {
+    plan.put(moved, replacing: index)
+  }
+
+  plan.pieces[index]
+}
+
+// A station that's put down on a worktop takes its place, and faces the same way.
+pub fn add_piece(edit plan: Plan, piece: Piece) -> Piece {
+  if piece.kind.is_station()
+      and plan.index_at(piece.corner) is some(index)
+      and plan.pieces[index].kind == :worktop {
+    plan.put(Piece { ..plan.pieces[index], kind: piece.kind }, replacing: index)
+    return plan.pieces[index]
+  }
+
+  plan.put(piece)
+  piece
+}
+
+// Goes to the next place in that direction where the piece fits, so that the keys can get it past
+// whatever is in the way.
+pub fn nudge_piece(edit plan: Plan, index: Size, direction: Direction) -> Piece {
+  piece = copy plan.pieces[index]
+  for distance in 1..most_columns {
+    moved = piece.moved(direction.dx * distance, direction.dy * distance)
+    return move_piece(edit plan, index, moved) catch _ { continue }
+  }
+
+  fail Refusal.off_the_floor
+}
+
+// Makes a quarter turn, shuffling over by a square if it has to. Where there's no room for that it
+// makes a half turn, which always fits.
+pub fn turn_piece(edit plan: Plan, index: Size) -> Piece {
+  turned = plan.pieces[index].turned()
+  for (right, down) in [(0, 0), (-1, 0), (0, -1), (1, 0), (0, 1)] {
+    plan.put(turned.moved(right, down), replacing: index) catch _ { continue }
+    return plan.pieces[index]
+  }
+
+  plan.put(turned.turned(), replacing: index) catch _ { panic("a half turn didn't fit") }
+  plan.pieces[index]
+}
+
+// The nearest place to the piece's own that's inside the walls.
+pub fn keep_inside(room: Room, piece: Piece) -> Piece {
+  x = piece.corner.x.clamp(0, room.columns - piece.columns())
+  y = piece.corner.y.clamp(0, room.rows - piece.rows())
+  Piece { ..piece, corner: grid.square(x, y) }
+}

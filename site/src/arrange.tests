@@ -1,0 +1,39 @@
+import ./grid { square }
+import ./sketch { random_plan, sketch }
+
+test "a station that's moved onto another part of the counter changes places with it" {
+  var plan = sketch(["W#....", "......", "p....."])
+  moved = move_piece(edit plan, 0, plan.pieces[0].moved(0, 2))
+  expect moved == Piece { kind: :wash, corner: square(0, 2), facing: :north }
+  expect plan.find(:pack) == Piece { kind: :pack, corner: square(0, 0), facing: :south }
+}
+
+test "a new station takes a worktop's place, but not another station's" {
+  var plan = sketch(["W#....", "......", "......"])
+  expect add_piece(edit plan, Piece { kind: :pack, corner: square(0, 0) }) fails Refusal.in_the_way(
+    :wash
+  )
+  _ = add_piece(edit plan, Piece { kind: :pack, corner: square(1, 0), facing: :east })
+  expect plan == sketch(["WP....", "......", "......"])
+}
+
+test "a nudge jumps over what's in the way, and stops at the wall" {
+  var plan = sketch(["C.#...", "......", "......"])
+  expect nudge_piece(edit plan, 0, :east).corner == square(3, 0)
+  expect nudge_piece(edit plan, 0, :north) fails Refusal.off_the_floor
+}
+
+test "a chair by the wall shuffles over to turn, and a boxed-in one makes a half turn" {
+  var plan = sketch(["....C.", "......", "......"])
+  expect turn_piece(edit plan, 0) == Piece { kind: :chair, corner: square(3, 0), facing: :west }
+  plan = sketch(["...#C.", "...#..", "...#.."])
+  expect turn_piece(edit plan, 1) == Piece { kind: :chair, corner: square(4, 0), facing: :north }
+}
+
+test "any piece can be turned" (seed: u32) {
+  var plan = random_plan(seed)
+  for index in 0..plan.pieces.size {
+    before = copy plan.pieces[index]
+    expect turn_piece(edit plan, index).facing != before.facing
+  }
+}

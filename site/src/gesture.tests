@@ -1,0 +1,53 @@
+import ./sketch { random_plan, sketch }
+
+fn drag(task: Task, from: (F64, F64), to: (F64, F64)) -> Gesture {
+  Gesture { task, from: Point { x: from.0, y: from.1 }, to: Point { x: to.0, y: to.1 } }
+}
+
+fn blank() -> Plan { Plan(Room { columns: 8, rows: 5 }) }
+
+test "a chair moves by as much as the pointer did, and stops at the walls" {
+  var plan = sketch(["C.......", "........", "........", "........"])
+  moved = drag(:move(plan.pieces[0]), (1.9, 2.5), (4.2, 2.1)).apply(edit plan)
+  expect moved?.corner == square(2, 0)
+  flung = drag(:move(plan.pieces[0]), (2.5, 0.5), (9000.0, 9000.0)).apply(edit plan)
+  expect flung?.corner == square(6, 1)
+}
+
+test "a new piece is centered on the pointer" {
+  var plan = blank()
+  expect drag(:add(:chair, :east), (0.0, 0.0), (4.5, 2.0)).apply(edit plan)?.corner == square(3, 1)
+}
+
+test "a wobbly drag draws a straight partition, and drawing over part of it makes a doorway" {
+  var plan = blank()
+  _ = drag(:partition, (4.1, 1.9), (0.9, 2.7)).apply(edit plan)
+  expect plan.partitions == Set.of([1, 2, 3].map(x => edge(square(x, 1), square(x, 2))))
+  _ = drag(:partition, (2.5, 2.1), (2.5, 2.1)).apply(edit plan)
+  expect plan.partitions == Set.of([1, 3].map(x => edge(square(x, 1), square(x, 2))))
+}
+
+test "a drag that covers a partition and more extends it" {
+  var plan = blank()
+  _ = drag(:partition, (3.0, 0.0), (3.0, 1.0)).apply(edit plan)
+  _ = drag(:partition, (3.0, 0.0), (3.0, 40.0)).apply(edit plan)
+  expect plan.partitions == Set.of([0, 1, 2, 3, 4].map(y => edge(square(2, y), square(3, y))))
+}
+
+test "plumbing is marked and cleared in blocks" {
+  var plan = blank()
+  _ = drag(:plumbing, (2.9, 1.5), (1.1, -3.0)).apply(edit plan)
+  _ = drag(:plumbing, (1.5, 1.5), (2.5, 1.5)).apply(edit plan)
+  expect plan.plumbing == Set.of([square(1, 0), square(2, 0)])
+}
+
+test "a gesture that's refused changes nothing, wherever the pointer is" (
+  seed: u32,
+  task: Task,
+  from: Point,
+  to: Point,
+) {
+  before = random_plan(seed)
+  var plan = copy before
+  _ = Gesture { task, from, to }.apply(edit plan) catch _ { expect plan == before }
+}
