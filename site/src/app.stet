@@ -1,11 +1,12 @@
-import ./drawing { Drawing, Spotlight }
-import ./examples { Example }
+import icons { Icon }
+import widgets/tooltips
+import ./board { Board, StatusLine }
+import ./drawing { Spotlight }
+import ./editor
+import ./office
 import ./report { Legend, Report }
-import ./survey { survey }
 
 var spotlight = Spotlight.nothing
-
-live shown = survey(Example.narrow_floor.plan())
 
 view Page() {
   <main class="flow">
@@ -14,13 +15,35 @@ view Page() {
         <h1>"Clean and Used Instrument Routes"</h1>
         <p>"Lay out a dental office, and see where used trays, clean trays and visitors meet."</p>
       </hgroup>
+      <div class="row actions">
+        <button
+          class="ghost icon"
+          aria-label="Undo"
+          data-tip="Undo"
+          disabled={not office.can_undo}
+          on.click={editor.undo()}
+        >
+          <Icon name={icons.undo_2}/>
+        </button>
+        <button
+          class="ghost icon"
+          aria-label="Redo"
+          data-tip="Redo"
+          disabled={not office.can_redo}
+          on.click={editor.redo()}
+        >
+          <Icon name={icons.redo_2}/>
+        </button>
+      </div>
     </header>
     <div class="workspace">
       <div class="board">
-        <Drawing survey={@shown} label="Floor plan" spotlight={@spotlight}/>
+        <Board spotlight={@spotlight}/>
+        <StatusLine/>
         <Legend spotlight={edit @spotlight}/>
       </div>
-      <Report survey={@shown} spotlight={edit @spotlight}/>
+      <Report survey={editor.shown} spotlight={edit @spotlight}/>
     </div>
+    <tooltips.Tooltips/>
   </main>
 }

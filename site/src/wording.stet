@@ -3,7 +3,7 @@ import ./conflicts { Conflict, Meeting }
 import ./double_back { DoubleBack }
 import ./grid { Square, meters }
 import ./piece { Piece }
-import ./plan { Plan }
+import ./plan { Plan, Refusal }
 import ./routes { Problem }
 import ./survey { Survey }
 
@@ -115,3 +115,12 @@ fn describe_problem(plan: Plan, problem: Problem) -> Text? {
 }
 
 expect [0, 25, 26, 27, 52].map(letter) == ["A", "Z", "AA", "AB", "BA"]
+
+pub fn describe_refusal(refusal: Refusal) -> Text {
+  match refusal {
+    :off_the_floor => "There's no room for it that way."
+    :in_the_way(kind) => "The {kind.noun} is in the way."
+    :across_a_partition => "A partition is in the way."
+    :only_one(kind) => "The {kind.noun} has already been placed."
+  }
+}

@@ -1,0 +1,24 @@
+// Steps that the page tests share. They work on a floor of 20 by 8 squares.
+import test_tabs { BrowserTab, css }
+
+pub fn point(tab: BrowserTab, x: F64, y: F64) {
+  box = tab.bounding_box(css("#surface"))
+  tab.point_at(css("#surface"), box.width * x / 20.0, box.height * y / 8.0)
+}
+
+pub fn start_drag(tab: BrowserTab, from: (F64, F64), to: (F64, F64)) {
+  point(tab, from.0, from.1)
+  tab.pointer_down()
+  point(tab, to.0, to.1)
+}
+
+pub fn drag(tab: BrowserTab, from: (F64, F64), to: (F64, F64)) {
+  start_drag(tab, from, to)
+  tab.pointer_up()
+}
+
+pub fn press_at(tab: BrowserTab, x: F64, y: F64) { drag(tab, (x, y), (x, y)) }
+
+pub fn totals(tab: BrowserTab) -> List<Text> { tab.texts(css(".totals dd")) }
+
+pub fn hint(tab: BrowserTab) -> Text { tab.texts(css("#hint"))[0] }

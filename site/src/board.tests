@@ -1,0 +1,73 @@
+import test_tabs { css, open_tab }
+import ./acting { drag, hint, point, press_at, start_drag, totals }
+
+with test_tabs
+
+const first_totals: List<Text> = ["5", "3.6 m", "2.4 m"]
+const first_chair = "Chair 1, column 7, row 1, facing north"
+
+test "the routes follow a station while it's dragged, and the whole drag is one step to undo" {
+  tab = open_tab("/")
+  start_drag(tab, (13.5, 0.5), (14.5, 0.5))
+  expect totals(tab) == ["5", "3.0 m", "1.2 m"] and tab.is_disabled("Undo")
+  point(tab, 15.5, 0.5)
+  tab.pointer_up()
+  expect totals(tab) == ["4", "2.4 m", "0.0 m"]
+  expect tab.is_visible("Sterilize, column 14, row 1, facing south")
+
+  tab.click("Undo")
+  expect totals(tab) == first_totals and tab.is_disabled("Undo")
+  tab.click("Redo")
+  tab.reload()
+  expect totals(tab) == ["4", "2.4 m", "0.0 m"]
+}
+
+test "a chair that's dropped where it doesn't fit goes back, and the page says why" {
+  tab = open_tab("/")
+  start_drag(tab, (6.5, 1.5), (11.5, 6.5))
+  expect tab.count(css(".ghost-piece.refused")) == 1
+  tab.pointer_up()
+  expect hint(tab) == "The chair is in the way." and tab.count(css(".ghost-piece")) == 0
+  expect tab.is_visible(first_chair) and tab.is_disabled("Undo")
+}
+
+test "a click selects a chair and picks out its routes, and changes nothing" {
+  tab = open_tab("/")
+  press_at(tab, 11.5, 6.5)
+  expect hint(tab).starts_with("Chair 2 is selected.") and tab.is_disabled("Undo")
+  expect tab.count(css(".lane:not(.faded)")) == 7
+  press_at(tab, 3.5, 5.5)
+  expect tab.count(css(".lane.faded")) == 0 and not tab.is_visible("Remove")
+}
+
+test "a piece can be moved, turned and removed without a pointer" {
+  tab = open_tab("/")
+  tab.focus(first_chair)
+  tab.press("up")
+  expect hint(tab) == "There's no room for it that way."
+  tab.press("right")
+  tab.click("Turn")
+  expect tab.is_visible("Chair 1, column 8, row 1, facing east")
+  tab.click("Remove")
+  expect tab.texts(css(".chair-number")) == ["1", "2"] and not tab.is_visible("Remove")
+}
+
+test "dragging the washing station off the plumbing is allowed, with a warning" {
+  tab = open_tab("/")
+  drag(tab, (17.5, 0.5), (18.5, 0.5))
+  expect tab.texts(css(".report .alert"))
+    == ["The washing station needs water, but isn't on plumbing."]
+  expect tab.count(css(".board .wash.dry")) == 1
+}
+
+test "another tab's change shows here, and can't be undone from here" {
+  tab = open_tab("/")
+  other = open_tab("/")
+  drag(tab, (13.5, 0.5), (14.5, 0.5))
+  start_drag(tab, (6.5, 1.5), (7.5, 1.5))
+  other.focus(first_chair)
+  other.click("Remove")
+  tab.pointer_up()
+  expect tab.texts(css(".board .chair-number")) == ["1", "2"] and tab.is_disabled("Undo")
+  expect totals(tab) == totals(other)
+}

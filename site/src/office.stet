@@ -1,0 +1,35 @@
+// The plan that's being worked on, which is saved in the browser, and its history.
+import storage
+import extra/undo
+import ./examples { Example }
+import ./plan { Plan }
+
+var history = undo.History<Plan>.new(max_steps: 200)
+
+// Undoing past another tab's change would erase it.
+live saved = storage.slot(
+  "instrument-routes",
+  Example.narrow_floor.plan(),
+  on.outside_change: @history.clear(),
+)
+
+pub live current = @saved.value
+pub live can_undo = @history.can_undo()
+pub live can_redo = @history.can_redo()
+
+// Makes this the plan, as one step that can be undone.
+pub fn commit(plan: Plan) {
+  if plan == @current { return }
+  @history.record(@current)
+  @saved.set(plan)
+}
+
+pub fn step_back() {
+  var plan = copy @current
+  if @history.undo(edit plan) { @saved.set(plan) }
+}
+
+pub fn step_forward() {
+  var plan = copy @current
+  if @history.redo(edit plan) { @saved.set(plan) }
+}
