@@ -1,15 +1,47 @@
 import icons { Icon }
+import widgets/shortcuts { Command }
 import widgets/tooltips
-import ./board { Board, StatusLine }
+import ./board { Board }
 import ./drawing { Spotlight }
 import ./editor
 import ./office
 import ./report { Legend, Report }
+import ./toolbar { StatusLine, Toolbar }
 
 var spotlight = Spotlight.nothing
 
+type Shortcut = undo | redo | turn | remove | escape | pick(editor.Tool)
+
+const commands: List<Command<Shortcut>> = [
+  Command { id: :pick(:move), label: "Move pieces", keys: "m" },
+  Command { id: :pick(:partition), label: "Draw partitions", keys: "p" },
+  Command { id: :pick(:plumbing), label: "Mark plumbing", keys: "w" },
+  Command { id: :turn, label: "Turn the piece", keys: "r" },
+  Command { id: :remove, label: "Remove the piece", keys: "delete" },
+  Command { id: :remove, label: "Remove the piece", keys: "backspace" },
+  Command { id: :escape, label: "Let go", keys: "escape" },
+  Command { id: :undo, label: "Undo", keys: "mod+z" },
+  Command { id: :redo, label: "Redo", keys: "mod+shift+z" },
+]
+
+fn run(shortcut: Shortcut) {
+  match shortcut {
+    :undo => editor.undo()
+    :redo => editor.redo()
+    :turn => editor.turn()
+    :remove => editor.remove()
+    :escape => editor.escape()
+    :pick(tool) => editor.choose_tool(tool)
+  }
+}
+
 view Page() {
-  <main class="flow">
+  var listener = shortcuts.Listener()
+
+  <main
+    class="flow"
+    on.keydown={if @listener.press(event, commands) is some(shortcut) { run(shortcut) }}
+  >
     <header>
       <hgroup>
         <h1>"Clean and Used Instrument Routes"</h1>
@@ -20,6 +52,7 @@ view Page() {
           class="ghost icon"
           aria-label="Undo"
           data-tip="Undo"
+          data-tip-keys="Ctrl+Z"
           disabled={not office.can_undo}
           on.click={editor.undo()}
         >
@@ -29,6 +62,7 @@ view Page() {
           class="ghost icon"
           aria-label="Redo"
           data-tip="Redo"
+          data-tip-keys="Ctrl+Shift+Z"
           disabled={not office.can_redo}
           on.click={editor.redo()}
         >
@@ -38,6 +72,7 @@ view Page() {
     </header>
     <div class="workspace">
       <div class="board">
+        <Toolbar/>
         <Board spotlight={@spotlight}/>
         <StatusLine/>
         <Legend spotlight={edit @spotlight}/>

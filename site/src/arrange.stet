@@ -61,3 +61,9 @@ pub fn keep_inside(room: Room, piece: Piece) -> Piece {
   y = piece.corner.y.clamp(0, room.rows - piece.rows())
   Piece { ..piece, corner: grid.square(x, y) }
 }
+
+// Turns a station that would face the outer wall, where nobody could use it.
+pub fn face_inward(room: Room, piece: Piece) -> Piece {
+  is_facing_out = piece.kind.is_station() and not room.has(piece.tray_spot().stand)
+  if is_facing_out { piece.turned().turned() } else { piece }
+}

@@ -24,6 +24,7 @@
 .down { inset: 28px auto 10px 0; writing-mode: vertical-rl; rotate: 180deg; }
 
 #surface { position: relative; outline-offset: 8px; user-select: none; }
+.drawing-tool { cursor: crosshair; touch-action: none; }
 .overlay { position: absolute; inset: 0; width: 100%; overflow: visible; pointer-events: none; }
 
 .handle {
@@ -43,7 +44,6 @@
 .ghost-piece > rect { fill: none; stroke: var(--primary); stroke-width: 3; }
 .refused > rect { fill: var(--destructive); fill-opacity: 0.3; stroke: var(--destructive); }
 
-.status-line { display: flex; align-items: center; gap: 0.5rem; min-height: 2.25rem; padding-inline: 28px 10px; }
-.status-line p { flex: 1; margin: 0; }
-.status-line p:not(.danger) { color: var(--muted-foreground); }
-.status-line strong { color: var(--foreground); }
+.aim-line { stroke: var(--primary); stroke-width: 14; stroke-linecap: round; opacity: 0.45; }
+.aim-point { fill: var(--primary); }
+.aim-square { fill: var(--water); opacity: 0.25; }

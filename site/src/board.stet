@@ -1,5 +1,4 @@
 // The plan that can be edited: a drawing, with a button laid over each piece.
-import icons { Icon }
 import ./drawing { Drawing, Spotlight }
 import ./editor
 import ./furniture { Furniture }
@@ -23,6 +22,7 @@ pub view Board(spotlight: Spotlight) {
       <span class="measure down">{meters(@room.rows)}</span>
       <div
         id="surface"
+        class.drawing-tool={editor.tool != :move}
         tabindex="0"
         role="application"
         aria-label="Floor"
@@ -32,7 +32,13 @@ pub view Board(spotlight: Spotlight) {
           @pointer_id = event.id
           editor.press(point_of(event, @room))
         }
-        on.pointermove={if event.id == @pointer_id { editor.drag_to(point_of(event, @room)) }}
+        on.pointermove={
+          if editor.gesture is none or event.id == @pointer_id {
+            editor.point_at(point_of(event, @room))
+          }
+        }
+        on.pointerleave={editor.point_at(none)}
+        on.keydown.enter={editor.click_at_pointer()}
         on.pointerup={if event.id == @pointer_id { editor.release() }}
         on.pointercancel={if event.id == @pointer_id { editor.cancel() }}
         on.keydown={
@@ -51,9 +57,7 @@ pub view Board(spotlight: Spotlight) {
           viewBox="0 0 {@room.columns * side} {@room.rows * side}"
           aria-hidden="true"
         >
-          if editor.refusal is not none and editor.gesture?.carried_piece(@room) is some(piece) {
-            <Ghost piece={piece} is_refused={true}/>
-          }
+          if editor.aim is some(aim) { <Aim aim={aim} room={@room}/> }
         </svg>
         for index, piece in @plan.pieces key index {
           <Handle piece={piece} name={wording.name_of(@plan, piece)} room={@room}/>
@@ -88,6 +92,7 @@ view Handle(piece: Piece, name: Str, room: Room) {
     class="plain handle"
     aria-label="{name}, column {piece.corner.x + 1}, row {piece.corner.y + 1}, facing {piece.facing.name}"
     aria-pressed={editor.selected == piece}
+    inert={editor.tool != :move}
     style.left="{percent(piece.corner.x, room.columns)}%"
     style.top="{percent(piece.corner.y, room.rows)}%"
     style.width="{percent(piece.columns(), room.columns)}%"
@@ -98,6 +103,27 @@ view Handle(piece: Piece, name: Str, room: Room) {
 }
 
 fn percent(part: Int, whole: Int) -> F64 { 100.0 * F64(part) / F64(whole) }
+
+// Shows where a gesture will land.
+view Aim(aim: Gesture, room: Room) {
+  is_refused = editor.gesture is not none and editor.refusal is not none
+
+  match aim.task {
+    :move(_) | :add(_, _) => if aim.carried_piece(room) is some(piece)
+        and (is_refused or editor.gesture is none) {
+      <Ghost piece={piece} is_refused={is_refused}/>
+    }
+    :partition => {
+      if editor.gesture is none {
+        <circle class="aim-point" cx={aim.to.x * F64(side)} cy={aim.to.y * F64(side)} r="4"/>
+      }
+      <path class="aim-line" d={aim.edges(room).map(shapes.partition_path).join("")}/>
+    }
+    :plumbing => for index, square in aim.squares(room) key index {
+      <rect class="aim-square" x={square.x * side} y={square.y * side} width={side} height={side}/>
+    }
+  }
+}
 
 // A piece that hasn't been put down yet.
 view Ghost(piece: Piece, is_refused: Bool) {
@@ -111,24 +137,4 @@ view Ghost(piece: Piece, is_refused: Bool) {
       rx="5"
     />
   </g>
-}
-
-// The line under the plan, which says what can be done next or why something couldn't be.
-pub view StatusLine() {
-  <div class="status-line">
-    <p id="hint" role="status" class.danger={editor.refusal is not none}>
-      if editor.refusal is some(refusal) {
-        {wording.describe_refusal(refusal)}
-      } else if editor.selected is some(piece) {
-        <strong>{wording.name_of(editor.shown.plan, piece)}</strong>
-        " is selected. Drag it, or move it with the arrow keys."
-      } else {
-        "Drag any piece, and the routes follow. Drop one station on another to swap them."
-      }
-    </p>
-    if editor.selected is not none {
-      <button class="small" on.click={editor.turn()}><Icon name={icons.rotate_cw}/>"Turn"</button>
-      <button class="small" on.click={editor.remove()}><Icon name={icons.trash_2}/>"Remove"</button>
-    }
-  </div>
 }

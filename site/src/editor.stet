@@ -1,14 +1,29 @@
 // What's selected and what the pointer is doing. Nothing reaches the saved plan until a gesture
 // ends.
 import ./arrange
-import ./gesture { Gesture, Point }
+import ./gesture { Gesture, Point, Task }
 import ./grid { Direction }
 import ./office
-import ./piece { Piece }
+import ./piece { Kind, Piece }
 import ./plan { Plan, Refusal }
 import ./survey { survey }
 
+pub type Tool = move | partition | plumbing | add(Kind)
+
+pub var tool = Tool.move
 pub var gesture: Gesture? = none
+
+// Where the pointer rests. The arrow keys move it too, so that every tool works without a mouse.
+pub var pointer: Point? = none
+
+var new_facing = Direction.south
+
+// The gesture that's under way, or else the one that a click would make.
+pub live aim = if @gesture is none and @pointer is some(point) and @tool != :move {
+  gesture_at(point)
+} else {
+  @gesture
+}
 
 // The selection is kept by value, so it lapses when an undo or another tab moves that piece.
 var chosen: Piece? = none
@@ -42,14 +57,32 @@ pub fn select(piece: Piece?) {
   @last_refusal = none
 }
 
-pub fn press(point: Point) {
-  plan = office.current
-  select(plan.index_at(point.square_in(plan.room)).map(index => plan.pieces[index]))
-  @gesture = Gesture { task: :move(@chosen else return), from: point, to: point }
+pub fn choose_tool(next: Tool) {
+  cancel()
+  select(none)
+  @tool = next
 }
 
-pub fn drag_to(point: Point) {
-  if edit @gesture is some(under_way) { under_way.to = point }
+fn gesture_at(point: Point) -> Gesture? {
+  plan = office.current
+  task: Task = match @tool {
+    :move => :move(plan.pieces[try plan.index_at(point.square_in(plan.room))])
+    :partition => :partition
+    :plumbing => :plumbing
+    :add(kind) => :add(kind, @new_facing)
+  }
+
+  Gesture { task, from: point, to: point }
+}
+
+pub fn press(point: Point) {
+  @gesture = gesture_at(point)
+  select(if @gesture?.task is some(:move(piece)) { piece } else { none })
+}
+
+pub fn point_at(point: Point?) {
+  @pointer = point
+  if edit @gesture is some(under_way) and point is some(to) { under_way.to = to }
 }
 
 pub fn release() {
@@ -59,16 +92,40 @@ pub fn release() {
   office.commit(outcome.plan)
   select(outcome.selected)
   @last_refusal = outcome.refusal
+
+  // Worktops are laid in rows, so that tool stays in hand.
+  if @tool is :add(kind) and outcome.refusal is none {
+    if kind == :worktop { select(none) } else { @tool = :move }
+  }
 }
 
 pub fn cancel() { @gesture = none }
 
+// Escape gives up a drag, or else the tool and the selection.
+pub fn escape() {
+  if @gesture is none { choose_tool(:move) } else { cancel() }
+}
+
 pub fn nudge(direction: Direction) {
-  change_selected((plan, index) => arrange.nudge_piece(edit plan, index, direction))
+  if @tool == :move {
+    change_selected((plan, index) => arrange.nudge_piece(edit plan, index, direction))
+  } else {
+    point_at((@pointer else Point { x: 0.5, y: 0.5 }).stepped(direction, office.current.room))
+  }
+}
+
+pub fn click_at_pointer() {
+  if @tool == :move or @gesture is not none { return }
+  press(@pointer else return)
+  release()
 }
 
 pub fn turn() {
-  change_selected((plan, index) => arrange.turn_piece(edit plan, index))
+  if @tool is :add(_) {
+    @new_facing = @new_facing.clockwise()
+  } else {
+    change_selected((plan, index) => arrange.turn_piece(edit plan, index))
+  }
 }
 
 pub fn remove() {

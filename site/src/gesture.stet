@@ -14,6 +14,14 @@ pub fn Point.square_in(self, room: Room) -> Square {
   )
 }
 
+// Moves half a square, which reaches both the middles of squares and the lines between them.
+pub fn Point.stepped(self, direction: Direction, room: Room) -> Point {
+  Point {
+    x: (F64(nearest(@x * 2.0) + direction.dx) / 2.0).clamp(0.5, F64(room.columns) - 0.5),
+    y: (F64(nearest(@y * 2.0) + direction.dy) / 2.0).clamp(0.5, F64(room.rows) - 0.5),
+  }
+}
+
 // What the pointer is doing.
 pub type Task = move(Piece) | add(Kind, Direction) | partition | plumbing
 
@@ -52,7 +60,8 @@ pub fn Gesture.carried_piece(self, room: Room) -> Piece? {
     :partition | :plumbing => return none
   }
 
-  arrange.keep_inside(room, piece)
+  inside = arrange.keep_inside(room, piece)
+  if @task == :move(inside) { inside } else { arrange.face_inward(room, inside) }
 }
 
 // A drag runs straight along a grid line, from corner to corner. A click takes the nearest edge.

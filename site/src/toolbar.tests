@@ -1,0 +1,90 @@
+import test_tabs { css, open_tab }
+import ./acting { drag, hint, point, press_at, start_drag, totals }
+
+with test_tabs
+
+test "a partition across the floor stops the visitors, and a doorway lets them through" {
+  tab = open_tab("/")
+  tab.click("Partition")
+  drag(tab, (4.0, 0.1), (4.1, 7.9))
+  expect tab.count(css(".board .lane.visitors")) == 0
+  expect tab.texts(css(".report .alert"))
+    == [1, 2, 3].map(n => "There's no way from the reception desk to chair {n}.")
+
+  press_at(tab, 4.0, 3.5)
+  expect tab.count(css(".report .alert")) == 0 and totals(tab) == ["5", "3.6 m", "2.4 m"]
+}
+
+test "a fourth chair gets routes of its own, once it's put where it fits" {
+  tab = open_tab("/")
+  tab.click("Add chair")
+  press_at(tab, 12.0, 6.5)
+  expect hint(tab) == "The chair is in the way."
+  press_at(tab, 9.0, 6.5)
+  expect hint(tab).starts_with("Chair 4 is selected.")
+  expect tab.is_visible("Chair 4, column 9, row 6, facing south")
+  expect tab.count(css(".board .lane.used")) == 12
+    and tab.attribute("Move", "aria-pressed") == "true"
+}
+
+test "a station is offered only while it's missing, and turns away from the wall" {
+  tab = open_tab("/")
+  expect not tab.is_visible("Add packing station")
+  press_at(tab, 13.5, 0.5)
+  tab.press("delete")
+  expect tab.texts(css(".report .alert")) == ["Still to place: Pack."]
+  expect tab.count(css(".board .lane.used")) == 0
+
+  tab.click("Add packing station")
+  press_at(tab, 8.5, 7.5)
+  expect tab.is_visible("Pack, column 9, row 8, facing north")
+    and not tab.is_visible("Add packing station")
+}
+
+test "marking plumbing under a dry station ends the warning" {
+  tab = open_tab("/")
+  tab.click("Plumbing")
+  drag(tab, (15.5, 0.5), (17.5, 0.5))
+  expect tab.count(css(".board .plumbing")) == 0 and tab.count(css(".report .alert")) == 1
+  press_at(tab, 17.5, 0.5)
+  expect tab.count(css(".board .plumbing")) == 1 and tab.count(css(".report .alert")) == 0
+}
+
+test "Escape, an undo or another tool gives up a drag" {
+  tab = open_tab("/")
+  for key in ["escape", "ctrl+z", "p"] {
+    start_drag(tab, (13.5, 0.5), (14.5, 0.5))
+    expect totals(tab) == ["5", "3.0 m", "1.2 m"]
+    tab.press(key)
+    point(tab, 15.5, 0.5)
+    tab.pointer_up()
+    expect totals(tab) == ["5", "3.6 m", "2.4 m"] and tab.is_disabled("Undo")
+  }
+}
+
+test "the keys alone can place a piece and draw a partition" {
+  tab = open_tab("/")
+  tab.click("Add cabinet")
+  tab.press("r")
+  for key in ["down", "down", "down", "enter"] { tab.press(key) }
+  expect tab.is_visible("Cabinet, column 1, row 2, facing west")
+
+  before = tab.count(css(".board .partition"))
+  for key in ["p", "right", "right", "enter"] { tab.press(key) }
+  expect tab.count(css(".board .partition")) == before + 1
+}
+
+test "a second finger doesn't disturb a drag" {
+  tab = open_tab("/")
+  box = tab.bounding_box(css("#surface"))
+  unit = box.width / 20.0
+  tab.finger_down(css("#surface"), 6.5 * unit, 1.5 * unit)
+  tab.finger_down(css("#surface"), 11.5 * unit, 6.5 * unit, finger: 2)
+  tab.finger_move(css("#surface"), 7.5 * unit, 1.5 * unit)
+  tab.finger_move(css("#surface"), 12.5 * unit, 6.5 * unit, finger: 2)
+  tab.finger_up(finger: 2)
+  expect tab.is_disabled("Undo")
+  tab.finger_up()
+  expect tab.is_visible("Chair 1, column 8, row 1, facing north")
+  expect tab.is_visible("Chair 2, column 12, row 6, facing south")
+}
