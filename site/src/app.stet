@@ -1,7 +1,9 @@
 import icons { Icon }
 import widgets/shortcuts { Command }
+import widgets/toasts
 import widgets/tooltips
 import ./board { Board }
+import ./comparison { Comparison }
 import ./drawing { Spotlight }
 import ./editor
 import ./office
@@ -79,6 +81,8 @@ view Page() {
       </div>
       <Report survey={editor.shown} spotlight={edit @spotlight}/>
     </div>
+    <Comparison/>
     <tooltips.Tooltips/>
+    <toasts.ToastList/>
   </main>
 }

@@ -4,10 +4,10 @@ with test_tabs
 
 test "the first screen draws three chairs, four stations and their routes" {
   tab = open_tab("/")
-  expect tab.texts(css(".chair-number")) == ["1", "2", "3"]
-  expect tab.count(css(".furniture .front")) == 4
-  expect tab.count(css(".lane.used")) == 9 and tab.count(css(".lane.clean")) == 6
-  expect tab.count(css(".lane.visitors")) == 6
+  expect tab.texts(css(".board .chair-number")) == ["1", "2", "3"]
+  expect tab.count(css(".board .furniture .front")) == 4
+  expect tab.count(css(".board .lane.used")) == 9 and tab.count(css(".board .lane.clean")) == 6
+  expect tab.count(css(".board .lane.visitors")) == 6
 }
 
 test "the example's conflicts are listed with their lengths, and add up to the totals" {
@@ -32,17 +32,18 @@ test "the example's conflicts are listed with their lengths, and add up to the t
 
 test "pointing at a finding lights its stretch of floor" {
   tab = open_tab("/")
-  expect tab.count(css(".band.lit")) == 0
+  expect tab.count(css(".board .band.lit")) == 0
   tab.hover(css(".findings li", showing: "near Pack"))
 
   // From in front of Pack, in column 13, to in front of Sterilize, in column 15.
-  expect tab.attribute(css(".band.lit .stretch"), "d") == "M870 90L930 90M810 90L870 90"
+  expect tab.attribute(css(".board .band.lit .stretch"), "d") == "M870 90L930 90M810 90L870 90"
 }
 
 test "the legend picks out one kind of route, and lets go of it again" {
   tab = open_tab("/")
   tab.click("Clean trays")
-  expect tab.count(css(".lane.faded")) == 15 and tab.count(css(".lane.clean.faded")) == 0
+  expect tab.count(css(".board .lane.faded")) == 15
+    and tab.count(css(".board .lane.clean.faded")) == 0
   tab.click("Clean trays")
-  expect tab.count(css(".lane.faded")) == 0
+  expect tab.count(css(".board .lane.faded")) == 0
 }

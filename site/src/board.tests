@@ -35,9 +35,9 @@ test "a click selects a chair and picks out its routes, and changes nothing" {
   tab = open_tab("/")
   press_at(tab, 11.5, 6.5)
   expect hint(tab).starts_with("Chair 2 is selected.") and tab.is_disabled("Undo")
-  expect tab.count(css(".lane:not(.faded)")) == 7
+  expect tab.count(css(".board .lane:not(.faded)")) == 7
   press_at(tab, 3.5, 5.5)
-  expect tab.count(css(".lane.faded")) == 0 and not tab.is_visible("Remove")
+  expect tab.count(css(".board .lane.faded")) == 0 and not tab.is_visible("Remove")
 }
 
 test "a piece can be moved, turned and removed without a pointer" {
@@ -49,7 +49,7 @@ test "a piece can be moved, turned and removed without a pointer" {
   tab.click("Turn")
   expect tab.is_visible("Chair 1, column 8, row 1, facing east")
   tab.click("Remove")
-  expect tab.texts(css(".chair-number")) == ["1", "2"] and not tab.is_visible("Remove")
+  expect tab.texts(css(".board .chair-number")) == ["1", "2"] and not tab.is_visible("Remove")
 }
 
 test "dragging the washing station off the plumbing is allowed, with a warning" {

@@ -28,3 +28,7 @@
 .letter text { fill: var(--on-conflict); font-size: 14px; font-weight: 700; text-anchor: middle; }
 .turning circle { fill: var(--ink); }
 .turning text { fill: var(--floor); }
+
+.thumbnail .line { stroke-width: 6; }
+.thumbnail .visitors .line { stroke-width: 4; }
+.thumbnail .plumbing path { display: none; }

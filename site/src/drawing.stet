@@ -12,13 +12,19 @@ import ./wording { Finding }
 // The one thing to pick out, while the rest fades.
 pub type Spotlight = nothing | finding(letter: Text) | flow(Flow) | chair(Piece)
 
-pub view Drawing(survey: Survey, label: Str, spotlight: Spotlight = :nothing) {
+pub view Drawing(
+  survey: Survey,
+  label: Str,
+  spotlight: Spotlight = :nothing,
+  is_small: Bool = false,
+) {
   live findings = wording.findings_of(survey)
 
   plan = survey.plan
 
   <svg
     class="drawing"
+    class.thumbnail={is_small}
     viewBox="0 0 {plan.room.columns * side} {plan.room.rows * side}"
     role="img"
     aria-label={label}
@@ -34,13 +40,16 @@ pub view Drawing(survey: Survey, label: Str, spotlight: Spotlight = :nothing) {
         piece={piece}
         number={plan.chair_number(piece)}
         is_dry={plan.dry_stations().has(piece)}
+        is_small={is_small}
       />
     }
     for index, line in plan.partitions.keys() key index {
       <path class="partition" d={shapes.partition_path(line)}/>
     }
     <Plumbing plan={plan}/>
-    for finding in @findings { <Badge finding={finding}/> }
+    if not is_small {
+      for finding in @findings { <Badge finding={finding}/> }
+    }
   </svg>
 }
 
@@ -121,7 +130,7 @@ view Band(finding: Finding, spotlight: Spotlight) {
 view Badge(finding: Finding) {
   (square, across, down) = match finding.subject {
     :conflict(conflict) => (conflict.middle(), -21, 26)
-    :double_back(turn) => (turn.station.corner, 28, -24)
+    :double_back(turn) => (turn.station.corner, 23, -27)
   }
 
   <g

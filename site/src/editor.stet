@@ -159,3 +159,9 @@ pub fn redo() {
   select(none)
   office.step_forward()
 }
+
+// Puts a whole plan in place of this one, as one step that can be undone.
+pub fn adopt(plan: Plan) {
+  choose_tool(:move)
+  office.commit(plan)
+}

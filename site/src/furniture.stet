@@ -5,7 +5,13 @@ import ./grid { Direction }
 import ./piece { Kind, Piece }
 import ./shapes
 
-pub view Furniture(piece: Piece, number: Int? = none, is_dry: Bool = false) {
+// Words can't be read in a small drawing, so there the icons take their place.
+pub view Furniture(
+  piece: Piece,
+  number: Int? = none,
+  is_dry: Bool = false,
+  is_small: Bool = false,
+) {
   (x, y) = shapes.center_of(piece)
 
   <g class="furniture {piece.kind.name}" class.dry={is_dry} transform="translate({x} {y})">
@@ -13,9 +19,14 @@ pub view Furniture(piece: Piece, number: Int? = none, is_dry: Bool = false) {
       <Outline kind={piece.kind}/>
     </g>
     if piece.kind.is_station() or piece.kind == :entrance {
-      <g class="glyph" transform="translate(-12 -22)"><KindIcon kind={piece.kind}/></g>
-      <text y="18">{piece.kind.label}</text>
-    } else if piece.kind == :reception {
+      <g
+        class="glyph"
+        transform={if is_small { "translate(-21 -23) scale(1.75)" } else { "translate(-12 -22)" }}
+      >
+        <KindIcon kind={piece.kind}/>
+      </g>
+      if not is_small { <text y="18">{piece.kind.label}</text> }
+    } else if piece.kind == :reception and not is_small {
       <text y="4" transform="rotate({if piece.columns() == 1 { 90 } else { 0 }})">"Reception"</text>
     }
     if number is some(shown) {

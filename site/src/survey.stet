@@ -44,7 +44,11 @@ pub fn Score.rank(self) -> (Int, Int, Int, Int) {
   (@dry_stations, @shared + @doubled_back, @conflicts, @carried)
 }
 
-pub type Verdict = better | same | worse
+pub table Verdict | label: Str {
+  better          | "Better"
+  same            | "No different"
+  worse           | "Worse"
+}
 
 pub fn Score.compared_with(self, other: Score) -> Verdict {
   if @rank() < other.rank() { :better } else if @rank() == other.rank() { :same } else { :worse }

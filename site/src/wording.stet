@@ -3,9 +3,10 @@ import ./conflicts { Conflict, Meeting }
 import ./double_back { DoubleBack }
 import ./grid { Square, meters }
 import ./piece { Piece }
-import ./plan { Plan, Refusal }
+import ./plan { Plan, Refusal, SwapRefusal }
 import ./routes { Problem }
 import ./survey { Survey }
+import ./swaps { Swap }
 
 // A short name, such as "Chair 2" or "Wash".
 pub fn name_of(plan: Plan, piece: Piece) -> Text {
@@ -122,5 +123,14 @@ pub fn describe_refusal(refusal: Refusal) -> Text {
     :in_the_way(kind) => "The {kind.noun} is in the way."
     :across_a_partition => "A partition is in the way."
     :only_one(kind) => "The {kind.noun} has already been placed."
+  }
+}
+
+pub fn name_of_swap(swap: Swap) -> Text { "{swap.first.label} and {swap.second.label}" }
+
+pub fn describe_swap_refusal(refusal: SwapRefusal) -> Text {
+  match refusal {
+    :missing(kind) => "{kind.label} hasn't been placed"
+    :would_be_dry(kind) => "{kind.label} would have no water"
   }
 }

@@ -1,0 +1,57 @@
+import test_tabs { css, open_tab }
+import ./acting { totals }
+
+with test_tabs
+
+test "the best layouts stand beside the plan, each with its own figures and drawing" {
+  tab = open_tab("/")
+  expect tab.texts(css(".verdict")) == ["Yes. The best is to swap Pack and Sterilize."]
+  expect tab.texts(css(".layout h3"))
+    == ["As drawn", "Swap Pack and Sterilize", "Swap Sterilize and Store"]
+  expect tab.texts(css(".layout .badge")) == ["Your plan", "Better", "Worse"]
+
+  // Each tray saves 4 steps along the counter, and B, which was 2 steps long, is gone.
+  expect tab.texts(css(".layout:nth-child(1) .value")) == ["5", "3.6 m", "2.4 m", "43.2 m"]
+  expect tab.texts(css(".layout:nth-child(2) .value")) == ["4", "2.4 m", "0.0 m", "36.0 m"]
+  expect tab.texts(css(".layout:nth-child(2) .change")) == ["−1", "−1.2 m", "−2.4 m", "−7.2 m"]
+  expect tab.texts(css(".layout:nth-child(2) .counter li"))
+    == ["Store", "Sterilize", "Pack", "Wash"]
+  expect tab.attribute(css(".layout:nth-child(2) .furniture.pack"), "transform")
+    == "translate(930 30)"
+  expect tab.count(css(".layout:nth-child(2) .band")) == 4
+}
+
+test "the table has all six swaps, and those that lose the water can't be made" {
+  tab = open_tab("/")
+  rows = tab.texts(css("tbody tr"))
+  expect rows.size == 6 and rows[0] == "Pack and Sterilize Better 4 2.4 m 0.0 m 36.0 m Swap"
+  expect rows[4..] == [
+    "Wash and Pack Ruled out: Wash would have no water",
+    "Wash and Store Ruled out: Wash would have no water",
+  ]
+  expect tab.is_visible("Swap Wash and Sterilize") and not tab.is_visible("Swap Wash and Pack")
+}
+
+test "using a layout changes the plan once, even on a double click, and can be undone" {
+  tab = open_tab("/")
+  tab.double_click("Use the layout with Pack and Sterilize swapped")
+  expect totals(tab) == ["4", "2.4 m", "0.0 m"]
+  expect tab.texts(css(".verdict")) == ["No single swap improves on this layout."]
+  tab.click("Undo")
+  expect totals(tab) == ["5", "3.6 m", "2.4 m"] and tab.is_disabled("Undo")
+}
+
+test "a swap from the table is the one that its row names" {
+  tab = open_tab("/")
+  tab.click("Swap Wash and Sterilize")
+  expect tab.is_visible("Wash, column 16, row 1, facing south")
+  expect tab.is_visible("Sterilize, column 18, row 1, facing south")
+}
+
+test "there's nothing to compare while a station is missing" {
+  tab = open_tab("/")
+  tab.focus("Store, column 12, row 1, facing south")
+  tab.click("Remove")
+  expect tab.count(css(".layout")) == 0 and tab.count(css("table")) == 0
+  expect tab.is_visible("Swaps are tested once a tray can get from a chair to all four stations.")
+}
