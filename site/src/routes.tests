@@ -70,3 +70,8 @@ test "each chair gets its routes or a reason, and the traffic is what they add u
   for leg in routes.legs() { traffic.add(leg.flow, leg.squares) }
   expect traffic == routes.traffic
 }
+
+test "a clean tray doesn't go back past the sterilizer if another way is as short" {
+  plan = sketch([".WPZS.", "......", "......", "..C...", "......", "......"])
+  expect trace_routes(plan).trays[0].legs[4].squares == path([(4, 1), (4, 2), (3, 2), (2, 2)])
+}

@@ -28,13 +28,20 @@ pub fn Traffic.add(edit self, flow: Flow, walk: [Square]) {
   }
 }
 
-// How much it would add to the conflicts, and to the clutter, for a flow to take this step.
+// How much it would add to the conflicts, and to the clutter, for a flow to take this step. A turn
+// costs 1 on the same scale.
 pub fn Traffic.cost_of_step(self, flow: Flow, from: Square, to: Square) -> Int {
-  if @steps.get(edge(from, to)) is some(flows) {
-    return if flows.has(flow) { 0 } else { 1000 }
+  step_cost = match @steps.get(edge(from, to)) {
+    some(flows) if flows.has(flow) => 0
+    some(_) => 1000
+    none => 3
   }
 
-  if @squares.get(to) is some(flows) and not flows.has(flow) { 500 } else { 3 }
+  // Going through a handover turns it into a meeting, even for a flow that's already there.
+  is_new_meeting = @squares.get(to) is some(flows)
+    and flows.any(other => other != flow)
+    and not (flows.has(flow) and @is_meeting(to))
+  step_cost + if is_new_meeting { 500 } else { 0 }
 }
 
 // Whether two kinds of traffic are on this square. A used tray has to end where a clean one begins,
