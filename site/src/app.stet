@@ -7,6 +7,7 @@ import ./comparison { Comparison }
 import ./drawing { Spotlight }
 import ./editor
 import ./office
+import ./plan_menus { ExampleMenu, FileButtons, SizePopover }
 import ./report { Legend, Report }
 import ./toolbar { StatusLine, Toolbar }
 
@@ -70,6 +71,9 @@ view Page() {
         >
           <Icon name={icons.redo_2}/>
         </button>
+        <ExampleMenu/>
+        <SizePopover/>
+        <FileButtons/>
       </div>
     </header>
     <div class="workspace">

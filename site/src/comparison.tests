@@ -55,3 +55,14 @@ test "there's nothing to compare while a station is missing" {
   expect tab.count(css(".layout")) == 0 and tab.count(css("table")) == 0
   expect tab.is_visible("Swaps are tested once a tray can get from a chair to all four stations.")
 }
+
+test "a sterilizer that needs water rules out the swaps that would take it away" {
+  tab = open_tab("/")
+  tab.click("Sterilizer needs water")
+  expect tab.texts(css(".layout h3"))
+    == ["As drawn", "Swap Wash and Sterilize", "Swap Pack and Store"]
+  expect tab.texts(css("tbody tr"))
+    .has("Pack and Sterilize Ruled out: Sterilize would have no water")
+  tab.click("Undo")
+  expect not tab.is_checked("Sterilizer needs water") and tab.is_visible("Swap Pack and Sterilize")
+}

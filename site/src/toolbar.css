@@ -2,6 +2,7 @@
 .additions { display: flex; flex-wrap: wrap; align-items: center; gap: 0.25rem; }
 .additions > span { margin-inline-end: 0.15rem; color: var(--muted-foreground); font-size: 0.85rem; }
 .additions [aria-pressed="true"] { background: var(--primary); color: var(--primary-foreground); }
+.water-switch { margin-inline: auto 10px; font-size: 0.85rem; }
 
 .status-line { display: flex; align-items: center; gap: 0.5rem; min-height: 2.25rem; padding-inline: 28px 10px; }
 .status-line p { flex: 1; margin: 0; }

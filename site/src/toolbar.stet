@@ -30,7 +30,22 @@ pub view Toolbar() {
         </ToolButton>
       }
     </div>
+    <label class="water-switch">
+      <input
+        type="checkbox"
+        role="switch"
+        checked={office.current.is_sterilizer_plumbed}
+        on.change={set_sterilizer_plumbed(checked)}
+      />
+      "Sterilizer needs water"
+    </label>
   </div>
+}
+
+fn set_sterilizer_plumbed(is_plumbed: Bool) {
+  var plan = copy office.current
+  plan.set_sterilizer_plumbed(is_plumbed)
+  office.commit(plan)
 }
 
 view ToolButton(tool: Tool, children: view(), ...button) {

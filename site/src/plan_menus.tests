@@ -1,0 +1,61 @@
+import test_tabs { css, open_tab }
+import ./acting { press_at, totals }
+
+with test_tabs
+
+test "an office can be laid out from an empty floor, until no routes meet" {
+  tab = open_tab("/")
+  tab.click("Start from")
+  tab.click("An empty floor")
+  expect totals(tab) == ["0", "0.0 m", "0.0 m"] and tab.count(css(".alert.success")) == 0
+
+  placements = [
+    ("chair", 9.0, 4.5), ("washing station", 7.5, 0.5), ("packing station", 8.5, 0.5),
+    ("sterilizer", 9.5, 0.5), ("storage station", 10.5, 0.5), ("entrance", 0.5, 6.5),
+  ]
+  for (noun, x, y) in placements {
+    tab.click("Add {noun}")
+    press_at(tab, x, y)
+  }
+
+  tab.click("Plumbing")
+  press_at(tab, 7.5, 0.5)
+  expect tab.texts(css(".report .alert")) == ["No routes meet, and the counter runs one way."]
+
+  // It's 2 steps to Wash, 3 along the counter, and 3 back.
+  expect tab.texts(css(".layout:first-child .value")) == ["0", "0.0 m", "0.0 m", "4.8 m"]
+}
+
+test "starting from an example can be undone" {
+  tab = open_tab("/")
+  tab.click("Start from")
+  tab.click("Two corridors")
+  expect tab.is_checked("Sterilizer needs water")
+  tab.click("Undo")
+  expect totals(tab) == ["5", "3.6 m", "2.4 m"]
+}
+
+test "the floor grows, but doesn't shrink past a piece" {
+  tab = open_tab("/")
+  tab.click("Floor size")
+  tab.click("More length")
+  tab.click("Less width")
+  expect tab.is_visible("The bench is in the way.")
+  expect tab.texts(css(".measure")) == ["12.6 m", "4.8 m"]
+}
+
+test "a downloaded plan opens in another browser, and a file that isn't one changes nothing" {
+  tab = open_tab("/")
+  tab.click("Swap Pack and Sterilize")
+  tab.click("Download")
+
+  other = open_tab("/", browser: "laptop")
+  other.add_file("notes.json", "application/json", `{"room":{"columns":9000,"rows":8}}`.bytes)
+  other.type(css("input[type=file]"), "notes.json")
+  expect other.is_visible("That file isn't a floor plan from this page, so nothing has changed.")
+  expect other.is_disabled("Undo")
+
+  other.add_file("plan.json", "application/json", tab.downloads()[0].body)
+  other.type(css("input[type=file]"), "plan.json")
+  expect totals(other) == ["4", "2.4 m", "0.0 m"]
+}
