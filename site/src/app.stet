@@ -6,8 +6,10 @@ import ./board { Board }
 import ./comparison { Comparison }
 import ./drawing { Spotlight }
 import ./editor
+import ./itineraries { Itineraries }
 import ./office
 import ./plan_menus { ExampleMenu, FileButtons, SizePopover }
+import ./playback { PlayButton }
 import ./report { Legend, Report }
 import ./toolbar { StatusLine, Toolbar }
 
@@ -81,7 +83,8 @@ view Page() {
         <Toolbar/>
         <Board spotlight={@spotlight}/>
         <StatusLine/>
-        <Legend spotlight={edit @spotlight}/>
+        <div class="under-plan"><Legend spotlight={edit @spotlight}/><PlayButton/></div>
+        <Itineraries survey={editor.shown}/>
       </div>
       <Report survey={editor.shown} spotlight={edit @spotlight}/>
     </div>

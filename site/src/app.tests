@@ -1,4 +1,4 @@
-import test_tabs { css, open_tab }
+import test_tabs { css, open_tab, wait }
 
 with test_tabs
 
@@ -46,4 +46,31 @@ test "the legend picks out one kind of route, and lets go of it again" {
     and tab.count(css(".board .lane.clean.faded")) == 0
   tab.click("Clean trays")
   expect tab.count(css(".board .lane.faded")) == 0
+}
+
+test "each tray's stops are listed in order, with the distances between them" {
+  tab = open_tab("/")
+  expect tab.texts(css(".itineraries ol")) == [
+    "Chair 1 7.2 m Wash 2.4 m Pack 1.2 m Sterilize 2.4 m Store 3.6 m Chair 1",
+    "Chair 2 5.4 m Wash 2.4 m Pack 1.2 m Sterilize 2.4 m Store 1.8 m Chair 2",
+    "Chair 3 2.4 m Wash 2.4 m Pack 1.2 m Sterilize 2.4 m Store 4.8 m Chair 3",
+  ]
+}
+
+test "the routes play once, and can be stopped" {
+  tab = open_tab("/")
+  tab.set_frame_rate(10)
+  tab.click("Walk the routes")
+  wait(1s)
+  expect tab.count(css(".traveler.used")) == 3 and tab.count(css(".traveler.visitors")) == 3
+  wait(6s)
+  expect tab.count(css(".traveler.clean")) == 3
+  wait(4s)
+  expect tab.count(css(".traveler")) == 0
+
+  tab.focus("Chair 2, column 12, row 6, facing south")
+  tab.click("Walk the routes")
+  expect tab.count(css(".traveler")) == 2
+  tab.click("Stop")
+  expect tab.count(css(".traveler")) == 0
 }

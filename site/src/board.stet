@@ -6,6 +6,7 @@ import ./gesture { Gesture, Point }
 import ./grid { Direction, meters }
 import ./piece { Piece }
 import ./plan { Room }
+import ./playback { Travelers }
 import ./shapes { side }
 import ./wording
 
@@ -58,6 +59,7 @@ pub view Board(spotlight: Spotlight) {
           aria-hidden="true"
         >
           if editor.aim is some(aim) { <Aim aim={aim} room={@room}/> }
+          <Travelers/>
         </svg>
         for index, piece in @plan.pieces key index {
           <Handle piece={piece} name={wording.name_of(@plan, piece)} room={@room}/>
