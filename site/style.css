@@ -27,3 +27,11 @@
 .clean { --flow: var(--clean); }
 .visitors { --flow: var(--visitors); }
 
+
+@page { size: A4 landscape; margin: 10mm; }
+
+@media print {
+  :root { --font-size: 11px; --spacing: 3px; font-size: 12px; }
+  .swap-table td { height: auto; padding-block: 3px; }
+  .screen-only { display: none !important; }
+}

@@ -7,3 +7,12 @@ main.flow { max-width: 92rem; }
 @media screen and (width < 68rem) {
   .workspace { grid-template-columns: minmax(0, 1fr); }
 }
+
+@media screen and (width < 44rem) {
+  .actions { flex-wrap: wrap; gap: 0.25rem; }
+  .under-plan { padding-inline: 0; }
+}
+
+@media print {
+  .workspace { grid-template-columns: minmax(0, 1fr) 19rem; gap: 1rem; }
+}

@@ -7,6 +7,7 @@ import ./comparison { Comparison }
 import ./drawing { Spotlight }
 import ./editor
 import ./itineraries { Itineraries }
+import ./notes { Notes }
 import ./office
 import ./plan_menus { ExampleMenu, FileButtons, SizePopover }
 import ./playback { PlayButton }
@@ -52,7 +53,7 @@ view Page() {
         <h1>"Clean and Used Instrument Routes"</h1>
         <p>"Lay out a dental office, and see where used trays, clean trays and visitors meet."</p>
       </hgroup>
-      <div class="row actions">
+      <div class="row actions screen-only">
         <button
           class="ghost icon"
           aria-label="Undo"
@@ -76,8 +77,14 @@ view Page() {
         <ExampleMenu/>
         <SizePopover/>
         <FileButtons/>
+        <button on.click={Window.print()}><Icon name={icons.printer}/>"Print"</button>
       </div>
     </header>
+    if office.is_unreadable {
+      <p class="alert warning">
+        "The plan that was saved in this browser couldn't be read, so this is the example."
+      </p>
+    }
     <div class="workspace">
       <div class="board">
         <Toolbar/>
@@ -89,6 +96,7 @@ view Page() {
       <Report survey={editor.shown} spotlight={edit @spotlight}/>
     </div>
     <Comparison/>
+    <Notes/>
     <tooltips.Tooltips/>
     <toasts.ToastList/>
   </main>

@@ -74,3 +74,48 @@ test "the routes play once, and can be stopped" {
   tab.click("Stop")
   expect tab.count(css(".traveler")) == 0
 }
+
+test "a printout has the layouts side by side, and no controls" {
+  tab = open_tab("/")
+  expect tab.is_visible("Print") and tab.is_visible("Swap Pack and Store")
+  tab.resize(1040, 720)
+  tab.set_printing(true)
+  expect not tab.is_visible("Print") and not tab.is_visible("Swap Pack and Store")
+  (first, last) =
+    (tab.bounding_box(css(".layout:first-child")), tab.bounding_box(css(".layout:last-child")))
+  expect first.y == last.y and first.x + first.width < last.x
+}
+
+test "on a phone the whole floor shows, and can be enlarged to edit" {
+  tab = open_tab("/")
+  tab.resize(360, 740)
+  expect tab.bounding_box(css("#surface")).width < 360.0
+  expect not tab.overflows_horizontally(css("html"))
+  tab.click("Enlarge the floor")
+  expect tab.bounding_box(css("#surface")).width >= 20.0 * 40.0
+  expect not tab.overflows_horizontally(css("html"))
+}
+
+test "a saved plan that can't be read gives way to the example, and the page says so" {
+  tab = open_tab("/")
+  tab.store(:local, "instrument-routes", `{"room":`)
+  tab.reload()
+  expect tab.is_visible(
+    "The plan that was saved in this browser couldn't be read, so this is the example."
+  )
+  expect tab.texts(css(".totals dd")) == ["5", "3.6 m", "2.4 m"]
+}
+
+test "editing and undo still work when the browser can't save" {
+  tab = open_tab("/")
+  tab.set_storage_full(true)
+  tab.click("Swap Pack and Sterilize")
+  expect tab.texts(css(".totals dd")) == ["4", "2.4 m", "0.0 m"]
+  tab.click("Undo")
+  expect tab.texts(css(".totals dd")) == ["5", "3.6 m", "2.4 m"]
+}
+
+test "random use never breaks the page" {
+  set_time_limit(120s)
+  open_tab("/").run_random_steps(80)
+}

@@ -1,14 +1,17 @@
 .viewport { overflow-x: auto; }
 
-/* A square is never too small for a finger, and a deep room never runs far off the screen. */
-.sheet {
+/* A deep room never runs far off the screen. */
+.plan-sheet {
   position: relative;
   box-sizing: content-box;
-  min-width: calc(var(--columns) * 34px);
   max-width: calc(min(72px, max(34px, 68vh / var(--rows))) * var(--columns));
   margin-inline: auto;
   padding: 28px 10px 10px 28px;
 }
+
+/* On a phone, this makes a square big enough for a finger. */
+.enlarged { min-width: calc(var(--columns) * 42px); }
+.enlarge { justify-self: start; }
 
 .measure {
   position: absolute;
@@ -47,3 +50,10 @@
 .aim-line { stroke: var(--primary); stroke-width: 14; stroke-linecap: round; opacity: 0.45; }
 .aim-point { fill: var(--primary); }
 .aim-square { fill: var(--water); opacity: 0.25; }
+
+@media print {
+  .viewport { overflow: visible; }
+  .plan-sheet { min-width: 0; max-width: calc(115mm / var(--rows) * var(--columns)); }
+  #surface { outline: none; }
+  .handle { display: none; }
+}

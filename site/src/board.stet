@@ -1,4 +1,5 @@
 // The plan that can be edited: a drawing, with a button laid over each piece.
+import icons { Icon }
 import ./drawing { Drawing, Spotlight }
 import ./editor
 import ./furniture { Furniture }
@@ -13,12 +14,25 @@ import ./wording
 pub view Board(spotlight: Spotlight) {
   // A second finger mustn't take over the first one's drag.
   var pointer_id = 0
+  var is_enlarged = false
 
   live plan = editor.shown.plan
   live room = @plan.room
 
+  <button class="small narrow-only screen-only enlarge" on.click={@is_enlarged = not @is_enlarged}>
+    if @is_enlarged {
+      <Icon name={icons.zoom_out}/>"Show the whole floor"
+    } else {
+      <Icon name={icons.zoom_in}/>"Enlarge the floor"
+    }
+  </button>
   <div class="viewport">
-    <div class="sheet" style.--columns={@room.columns} style.--rows={@room.rows}>
+    <div
+      class="plan-sheet"
+      class.enlarged={@is_enlarged}
+      style.--columns={@room.columns}
+      style.--rows={@room.rows}
+    >
       <span class="measure across">{meters(@room.columns)}</span>
       <span class="measure down">{meters(@room.rows)}</span>
       <div
@@ -54,7 +68,7 @@ pub view Board(spotlight: Spotlight) {
           spotlight={or_selected_chair(spotlight, editor.selected)}
         />
         <svg
-          class="overlay"
+          class="overlay screen-only"
           viewBox="0 0 {@room.columns * side} {@room.rows * side}"
           aria-hidden="true"
         >

@@ -8,7 +8,7 @@
 .counter { display: flex; gap: 0.25rem; margin: 0; padding: 0; list-style: none; }
 .counter li {
   display: flex;
-  flex: 1;
+  flex: auto;
   align-items: center;
   justify-content: center;
   gap: 0.25rem;
@@ -30,4 +30,9 @@ dd { margin: 0; }
 
 @media screen and (width < 60rem) {
   .layouts { grid-template-columns: repeat(auto-fill, minmax(min(19rem, 100%), 1fr)); }
+}
+
+@media print {
+  #swaps { break-before: page; }
+  .layout { gap: 0.6rem; padding: 0.7rem; }
 }

@@ -61,7 +61,7 @@ view Suggested(suggestion: Suggestion) {
       {verdict.label}
     </span>
     <button
-      class="small end"
+      class="small screen-only"
       class.primary={verdict == :better}
       aria-label="Use the layout with {name} swapped"
       on.click={if event.click_count < 2 { apply(suggestion.swap) }}

@@ -14,15 +14,11 @@
 .arrows { fill: var(--flow); }
 .stop { fill: var(--floor); stroke: var(--flow); stroke-width: 3; }
 .visitors .line { stroke-width: 2.5; }
-.lane { transition: opacity 0.15s; }
-.faded { opacity: 0.1; }
 
-.band { opacity: 0.45; transition: opacity 0.15s; }
-.band.lit { opacity: 1; }
+.band { opacity: 0.45; }
 .stretch { stroke: var(--conflict); stroke-width: 48; stroke-linecap: round; }
 .crossing { fill: var(--conflict); }
 .turn { fill: none; stroke: var(--ink); stroke-width: 2.5; stroke-dasharray: 5 4; }
-.lit .turn { stroke-width: 5; }
 
 .letter circle { fill: var(--conflict-solid); stroke: var(--floor); stroke-width: 2; }
 .letter text { fill: var(--on-conflict); font-size: 14px; font-weight: 700; text-anchor: middle; }
@@ -32,3 +28,11 @@
 .thumbnail .line { stroke-width: 6; }
 .thumbnail .visitors .line { stroke-width: 4; }
 .thumbnail .plumbing path { display: none; }
+
+/* Paper shows every route alike, whatever was picked out on the screen. */
+@media screen {
+  .lane, .band { transition: opacity 0.15s; }
+  .faded { opacity: 0.1; }
+  .band.lit { opacity: 1; }
+  .lit .turn { stroke-width: 5; }
+}

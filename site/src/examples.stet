@@ -62,7 +62,7 @@ fn two_corridors() -> Plan {
   ])
   for x in [7, 8, 13] { plan.add_plumbing(square(x, 0)) }
   plan.set_sterilizer_plumbed(true)
-  partition_across(edit plan, 2, 8, 15)
+  partition_across(edit plan, 2, 8, 16)
   partition_down(edit plan, 5, 0, 4)
   plan
 }

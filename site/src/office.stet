@@ -14,6 +14,7 @@ live saved = storage.slot(
 )
 
 pub live current = @saved.value
+pub live is_unreadable = @saved.is_unreadable
 pub live can_undo = @history.can_undo()
 pub live can_redo = @history.can_redo()
 

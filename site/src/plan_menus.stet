@@ -16,16 +16,14 @@ pub view ExampleMenu() {
   <menus.Menu class="ghost">
     view label() { <Icon name={icons.layout_template}/>"Start from" }
     for example in Example.all {
-      <menus.MenuItem on.click={replace_plan(example.plan(), example.label)}>
-        {example.label}
-      </menus.MenuItem>
+      <menus.MenuItem on.click={replace_plan(example.plan())}>{example.label}</menus.MenuItem>
     }
   </menus.Menu>
 }
 
-fn replace_plan(plan: Plan, name: Str) {
+fn replace_plan(plan: Plan) {
   if plan != office.current {
-    toasts.show("{name} has replaced your plan. Undo brings it back.")
+    toasts.show("Your plan has been replaced. Undo brings it back.")
   }
 
   editor.adopt(plan)
@@ -124,7 +122,7 @@ action open_file(file: File) {
 
   text = await Files.read_text(file)
   if text is some(contents) and json.try_decode<Plan>(contents) is some(plan) {
-    replace_plan(plan, "The file")
+    replace_plan(plan)
   } else {
     toasts.show(
       "That file isn't a floor plan from this page, so nothing has changed.",

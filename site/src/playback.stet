@@ -36,7 +36,7 @@ fn toggle() {
 }
 
 pub view PlayButton() {
-  <button class="small" disabled={@routes.is_empty()} on.click={toggle()}>
+  <button class="small screen-only" disabled={@routes.is_empty()} on.click={toggle()}>
     if @is_playing {
       <Icon name={icons.square}/>"Stop"
     } else {

@@ -41,3 +41,8 @@
 .patch { width: 1.4rem; height: 0.9rem; border-radius: 1rem; background: var(--conflict); opacity: 0.6; }
 .ring { width: 0.95rem; height: 0.95rem; border: 1.5px dashed var(--ink); border-radius: 50%; }
 .pipe { width: 0.9rem; height: 0.9rem; border: 1.5px dashed var(--water); }
+
+/* Beside the plan, a long list scrolls, so that the page doesn't jump about during a drag. */
+@media screen and (width >= 68rem) {
+  .report { contain: size; min-height: 30rem; }
+}

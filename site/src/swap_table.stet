@@ -41,7 +41,7 @@ pub view SwapTable(trials: Trials, baseline: Score, on.apply: Swap) {
         ) is some(suggestion) {
           // The rows change places at the first click, so a second would make some other swap.
           <button
-            class="small"
+            class="small screen-only"
             aria-label="Swap {row.name}"
             on.click={if event.click_count < 2 { on.apply(suggestion.swap) }}
           >

@@ -5,6 +5,12 @@
 .water-switch { margin-inline: auto 10px; font-size: 0.85rem; }
 
 .status-line { display: flex; align-items: center; gap: 0.5rem; min-height: 2.25rem; padding-inline: 28px 10px; }
-.status-line p { flex: 1; margin: 0; }
+.status-line p { flex: 1; max-width: none; margin: 0; }
 .status-line p:not(.danger) { color: var(--muted-foreground); }
 .status-line strong { color: var(--foreground); }
+
+@media (width < 44rem) {
+  .toolbar, .status-line { padding-inline: 0; }
+  .water-switch { margin-inline: 0; }
+  .additions button :global(svg) { display: none; }
+}

@@ -10,7 +10,7 @@ pub view Toolbar() {
   // There's only one of each station, so it's offered only while it's missing.
   live offered = Kind.all.filter(kind => not kind.is_unique or office.current.find(kind) is none)
 
-  <div class="toolbar">
+  <div class="toolbar screen-only">
     <div class="segmented" role="group" aria-label="Tool">
       <ToolButton tool={:move} data-tip="Move pieces" data-tip-keys="M">
         <Icon name={icons.mouse_pointer_2}/>"Move"
@@ -59,7 +59,7 @@ fn pick(tool: Tool) {
 }
 
 pub view StatusLine() {
-  <div class="status-line">
+  <div class="status-line screen-only">
     <p id="hint" role="status" class.danger={editor.refusal is not none}>
       if editor.refusal is some(refusal) {
         {wording.describe_refusal(refusal)}
