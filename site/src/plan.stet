@@ -81,14 +81,29 @@ pub fn Plan.dry_stations(self) -> List<Piece> {
 }
 
 pub fn Plan.floor(self) -> Floor {
+  // Nobody walks through a wall, a partition or a piece of furniture, and nothing else stops them.
+  claim identical(result.partitions, @partitions)
+  claim every place: Square { result.open.has(place) == @is_open(place) }
+
   var open = Set<Square>()
   for y in 0..@room.rows {
+    invariant every place: Square { open.has(place) == (@is_open(place) and place.y < y) }
+
     for x in 0..@room.columns {
+      invariant every place: Square {
+        open.has(place) == (@is_open(place) and (place.y < y or (place.y == y and place.x < x)))
+      }
+
       if not @pieces.any(piece => piece.blocks(square(x, y))) { open.add(square(x, y)) }
     }
   }
 
   Floor { open, partitions: @partitions }
+}
+
+spec fn Plan.is_open(self, place: Square) -> Bool {
+  @room.has(place)
+    and (every piece in @pieces { piece.kind == :entrance or not piece.covers(place) })
 }
 
 // Puts a piece on the floor, either as a new one or in place of the one at `replacing`.

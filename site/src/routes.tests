@@ -75,3 +75,33 @@ test "a clean tray doesn't go back past the sterilizer if another way is as shor
   plan = sketch([".WPZS.", "......", "......", "..C...", "......", "......"])
   expect trace_routes(plan).trays[0].legs[4].squares == path([(4, 1), (4, 2), (3, 2), (2, 2)])
 }
+
+// Floods the floor the slow way, without the search that the routes use.
+fn reachable(floor: Floor, start: Square) -> Set<Square> {
+  var reached = Set.of([start])
+  loop {
+    next = floor.open.keys().first_where(
+      to => not reached.has(to) and reached.keys().any(from => floor.can_step(from, to))
+    )
+    reached.add(next else return reached)
+  }
+}
+
+test "a chair has a tray route whenever one can be walked" (seed: u32) {
+  plan = random_plan(seed)
+  (floor, routes) = (plan.floor(), trace_routes(plan))
+  spots = plan.pieces.filter(piece => piece.kind.is_station()).map(piece => piece.tray_spot())
+  for chair in plan.chairs() {
+    reached = reachable(floor, chair.tray_spot().stand)
+    is_walkable = spots.size == 4
+      and (spots + [chair.tray_spot()]).all(spot => spot.is_free(floor) and reached.has(spot.stand))
+    expect routes.trays.any(route => route.chair == chair) == is_walkable
+  }
+}
+
+test "the random plans have both routes that can be walked and routes that can't" {
+  walkable = List
+    .filled_by(100, seed => trace_routes(random_plan(u32(seed))))
+    .count(routes => routes.trays.size > 0)
+  expect 20 <= walkable <= 90
+}

@@ -50,9 +50,10 @@ pub fn try_swaps(plan: Plan) -> Trials {
   trials
 }
 
+// This names the stations itself, so that a slip in `needs_water` would break it.
 spec fn keeps_water(before: Plan, after: Plan) -> Bool {
   every piece in after.pieces {
-    if before.needs_water(piece.kind) {
+    if piece.kind == :wash or (piece.kind == :sterilize and before.is_sterilizer_plumbed) {
       before.pieces.has(piece) or before.plumbing.has(piece.corner)
     }
   }
