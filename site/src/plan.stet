@@ -87,8 +87,6 @@ pub fn Plan.floor(self) -> Floor {
 
   var open = Set<Square>()
   for y in 0..@room.rows {
-    invariant every place: Square { open.has(place) == (@is_open(place) and place.y < y) }
-
     for x in 0..@room.columns {
       invariant every place: Square {
         open.has(place) == (@is_open(place) and (place.y < y or (place.y == y and place.x < x)))
