@@ -32,6 +32,7 @@
 
 @media print {
   :root { --font-size: 11px; --spacing: 3px; font-size: 12px; }
+  main.flow > section { margin-block: 0; padding-block: 0; border: none; }
   .swap-table td { height: auto; padding-block: 3px; }
   .screen-only { display: none !important; }
 }

@@ -14,5 +14,6 @@ main.flow { max-width: 92rem; }
 }
 
 @media print {
-  .workspace { grid-template-columns: minmax(0, 1fr) 19rem; gap: 1rem; }
+  main.flow { padding-block: 0; }
+  .workspace { grid-template-columns: minmax(0, 1fr) 23rem; gap: 1rem; }
 }
