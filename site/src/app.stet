@@ -14,7 +14,7 @@ import ./playback { PlayButton }
 import ./report { Legend, Report }
 import ./toolbar { StatusLine, Toolbar }
 
-var spotlight = Spotlight.nothing
+var spotlight = Spotlight {}
 
 type Shortcut = undo | redo | turn | remove | escape | pick(editor.Tool)
 

@@ -42,6 +42,7 @@ test "pointing at a finding lights its stretch of floor" {
 test "the legend picks out one kind of route, and lets go of it again" {
   tab = open_tab("/")
   tab.click("Clean trays")
+  tab.hover(css(".findings li", showing: "near Pack"))
   expect tab.count(css(".board .lane.faded")) == 15
     and tab.count(css(".board .lane.clean.faded")) == 0
   tab.click("Clean trays")

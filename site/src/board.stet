@@ -65,7 +65,7 @@ pub view Board(spotlight: Spotlight) {
         <Drawing
           survey={editor.shown}
           label="Floor plan"
-          spotlight={or_selected_chair(spotlight, editor.selected)}
+          spotlight={Spotlight { ..spotlight, chair: editor.selected_chair }}
         />
         <svg
           class="overlay screen-only"
@@ -93,14 +93,6 @@ table direction_of(key: Str) -> Direction? {
   "ArrowDown"  => :south
   "ArrowLeft"  => :west
   else         => none
-}
-
-fn or_selected_chair(spotlight: Spotlight, selected: Piece?) -> Spotlight {
-  if spotlight is :nothing and selected is some(piece) and piece.kind == :chair {
-    :chair(piece)
-  } else {
-    spotlight
-  }
 }
 
 view Handle(piece: Piece, name: Str, room: Room) {

@@ -9,13 +9,13 @@ import ./survey { Survey }
 import ./traffic { Flow }
 import ./wording { Finding }
 
-// The one thing to pick out, while the rest fades.
-pub type Spotlight = nothing | finding(letter: Text) | flow(Flow) | chair(Piece)
+// What to pick out. The routes of any other flow or chair fade.
+pub data Spotlight { letter: Text? = none, flow: Flow? = none, chair: Piece? = none }
 
 pub view Drawing(
   survey: Survey,
   label: Str,
-  spotlight: Spotlight = :nothing,
+  spotlight: Spotlight = Spotlight {},
   is_small: Bool = false,
 ) {
   live findings = wording.findings_of(survey)
@@ -91,11 +91,8 @@ view Plumbing(plan: Plan) {
 
 view Lanes(route: Route, spotlight: Spotlight) {
   for index, leg in route.legs key index {
-    is_faded = match spotlight {
-      :flow(flow) => flow != leg.flow
-      :chair(chair) => chair != route.chair
-      :nothing | :finding(_) => false
-    }
+    is_faded = (spotlight.flow is some(flow) and flow != leg.flow)
+      or (spotlight.chair is some(chair) and chair != route.chair)
     <g class="lane {leg.flow.name}" class.faded={is_faded}>
       <path class="line" d={shapes.lane_path(leg.flow, leg.squares)}/>
       <path class="arrows" d={shapes.arrows_path(leg.flow, leg.squares)}/>
@@ -109,7 +106,7 @@ view Lanes(route: Route, spotlight: Spotlight) {
 
 // The patch of floor that a finding is about.
 view Band(finding: Finding, spotlight: Spotlight) {
-  <g class="band" class.lit={spotlight == :finding(finding.letter)}>
+  <g class="band" class.lit={spotlight.letter == finding.letter}>
     match finding.subject {
       :conflict(:shared(stretch)) => <path class="stretch" d={shapes.steps_path(stretch.steps)}/>
       :conflict(:crossing(square)) => <circle

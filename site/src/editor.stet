@@ -39,6 +39,7 @@ live shown_plan = @preview.plan
 
 pub live shown = survey(@shown_plan)
 pub live selected = @preview.selected
+pub live selected_chair = if @selected?.kind == :chair { @selected } else { none }
 pub live refusal = if @gesture is none { @last_refusal } else { @preview.refusal }
 
 fn preview_of(plan: Plan, pending: Gesture?, choice: Piece?) -> Preview {

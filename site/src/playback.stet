@@ -10,7 +10,7 @@ var time = 0.0
 
 // While a chair is selected, only its own tray and visitor set out.
 live routes = (editor.shown.routes.visits + editor.shown.routes.trays).filter(
-  route => editor.selected?.kind != :chair or editor.selected == route.chair
+  route => editor.selected_chair is none or editor.selected_chair == route.chair
 )
 
 live duration = @routes.map(journey.duration_of).max() else 0.0

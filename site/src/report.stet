@@ -38,8 +38,8 @@ view Totals(score: Score) {
 
 view FindingRow(finding: Finding, edit spotlight: Spotlight) {
   <li
-    on.pointerenter={@spotlight = :finding(finding.letter)}
-    on.pointerleave={@spotlight = :nothing}
+    on.pointerenter={@spotlight.letter = finding.letter}
+    on.pointerleave={@spotlight.letter = none}
   >
     <span class="letter" class.turning={finding.subject is :double_back(_)}>{finding.letter}</span>
     <div>
@@ -54,11 +54,11 @@ view FindingRow(finding: Finding, edit spotlight: Spotlight) {
 pub view Legend(edit spotlight: Spotlight) {
   <div class="legend" role="group" aria-label="Show one kind of route">
     for flow in Flow.all {
-      is_lit = @spotlight == :flow(flow)
+      is_lit = @spotlight.flow == flow
       <button
         class="ghost small {flow.name}"
         aria-pressed={is_lit}
-        on.click={@spotlight = if is_lit { :nothing } else { :flow(flow) }}
+        on.click={@spotlight.flow = if is_lit { none } else { flow }}
       >
         <span class="swatch"></span>{flow.label}
       </button>
