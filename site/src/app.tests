@@ -120,3 +120,21 @@ test "random use never breaks the page" {
   set_time_limit(120s)
   open_tab("/").run_random_steps(80)
 }
+
+test "routes and marks are drawn on the squares that they're about" {
+  tab = open_tab("/")
+  tab.focus("Chair 3, column 17, row 6, facing south")
+  tab.click("Clean trays")
+
+  // Chair 3's clean legs are left. The last goes from Store, round the partition, to its headrest.
+  legs = ".board .lane:not(.faded)"
+  expect tab.attribute(css("{legs}:has(+ .lane.clean) .line"), "d") == "M930 90L690 90"
+  expect tab.attribute(css("{legs} + .lane.clean .line"), "d")
+    == "M690 90L690 136Q690 150 704 150L916 150Q930 150 930 164L930 256Q930 270 944 270L990 270"
+
+  tab.hover(css(".findings li:nth-child(5)"))
+  crossing = css(".board .lit .crossing")
+  expect tab.attribute(crossing, "cx") == "930" and tab.attribute(crossing, "cy") == "210"
+  tab.hover(css(".findings li", showing: "Doubles back at Pack"))
+  expect tab.attribute(css(".board .lit .turn"), "cx") == "810"
+}

@@ -68,3 +68,10 @@ test "a swap is ruled out only for water, and never loses a route" (seed: u32) {
     expect tried.survey.score.dry_stations <= before.score.dry_stations
   }
 }
+
+test "between layouts that share as much floor, fewer conflicts beat less carrying" {
+  tidy = Score { dry_stations: 0, conflicts: 1, shared: 3, doubled_back: 1, carried: 90 }
+  expect tidy.compared_with(Score { ..tidy, conflicts: 2, carried: 50 }) == :better
+  expect tidy.compared_with(Score { ..tidy, carried: 89 }) == :worse
+  expect tidy.compared_with(Score { ..tidy, shared: 4, doubled_back: 0 }) == :same
+}

@@ -88,3 +88,12 @@ test "a second finger doesn't disturb a drag" {
   expect tab.is_visible("Chair 1, column 8, row 1, facing north")
   expect tab.is_visible("Chair 2, column 12, row 6, facing south")
 }
+
+test "worktops are laid one after another, until Escape" {
+  tab = open_tab("/")
+  tab.click("Add worktop")
+  for x in [7.5, 8.5] { press_at(tab, x, 7.5) }
+  tab.press("escape")
+  press_at(tab, 9.5, 7.5)
+  expect tab.count(css(".board .furniture.worktop")) == 4 + 2
+}
