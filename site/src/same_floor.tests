@@ -1,0 +1,132 @@
+// The same floor gets the same answers, whatever order it was drawn in.
+import json
+import test_tabs { BrowserTab, css, open_blank_tab, open_tab }
+import ./acting { drag, press_at, totals }
+import ./examples { Example }
+import ./grid { square }
+import ./piece { Kind, Piece }
+import ./plan { Plan }
+
+with test_tabs
+
+fn open_plan(plan: Plan, browser: Str = "tab") -> BrowserTab {
+  tab = open_blank_tab(browser: browser)
+  tab.store(:local, "instrument-routes", json.encode(plan))
+  tab.visit("/")
+  tab
+}
+
+// Places pieces in this order, facing south. Columns and rows count from 1, as they do on the page.
+fn floor_of(pieces: [(Kind, Int, Int)], wet_columns: [Int]) -> Plan {
+  var plan = Example.empty_floor.plan()
+  for (kind, column, row) in pieces {
+    plan.put(Piece { kind, corner: square(column - 1, row - 1) })
+  }
+
+  for column in wet_columns { plan.add_plumbing(square(column - 1, 0)) }
+  plan
+}
+
+fn three_chairs(columns: [Int]) -> Plan {
+  others: List<(Kind, Int, Int)> = [
+    (:entrance, 1, 5), (:wash, 11, 1), (:sterilize, 12, 1), (:pack, 13, 1), (:store, 14, 1),
+  ]
+  floor_of(others + columns.map(column => (Kind.chair, column, 6)), [11, 12, 13, 14])
+}
+
+fn figures_and_advice(tab: BrowserTab) -> List<Text> {
+  totals(tab) + tab.texts(css(".verdict, .layout h3, .layout .value, tbody tr"))
+}
+
+// An attribute of each of the plan's marks of one kind, from the bottom layer to the top.
+fn drawn(tab: BrowserTab, mark: Str, attribute: Str) -> List<Text> {
+  var values = List<Text>()
+  for position in 1..=tab.count(css(".board .drawing > *")) {
+    target = css(".board .drawing > :nth-child({position}){mark}")
+    if tab.count(target) == 0 { continue }
+    values.push(tab.attribute(target, attribute) else panic("{mark} has no {attribute}"))
+  }
+
+  values
+}
+
+test "a chair that's removed and put back changes nothing but the chairs' numbers" {
+  tab = open_tab("/")
+  (figures, routes) = (figures_and_advice(tab), drawn(tab, ".lane .line", "d"))
+  findings = tab.texts(css(".findings li"))
+  expect figures[..3] == ["5", "3.6 m", "2.4 m"] and routes.size == 21
+
+  press_at(tab, 6.5, 1.5)
+  tab.click("Remove")
+  tab.click("Add chair")
+  for _ in 0..2 { tab.press("r") }
+  press_at(tab, 7.0, 1.5)
+  expect tab.is_visible("Chair 3, column 7, row 1, facing north")
+  expect figures_and_advice(tab) == figures
+  expect drawn(tab, ".lane .line", "d") == routes
+  expect tab.texts(css(".findings li")) == findings.map(
+    text => text
+      .replace("Chair 1", "#")
+      .replace("Chair 2", "Chair 1")
+      .replace("Chair 3", "Chair 2")
+      .replace("#", "Chair 3")
+  )
+  expect tab.texts(css(".itineraries ol")) == [
+    "Chair 1 5.4 m Wash 2.4 m Pack 1.2 m Sterilize 2.4 m Store 1.8 m Chair 1",
+    "Chair 2 2.4 m Wash 2.4 m Pack 1.2 m Sterilize 2.4 m Store 4.8 m Chair 2",
+    "Chair 3 7.2 m Wash 2.4 m Pack 1.2 m Sterilize 2.4 m Store 3.6 m Chair 3",
+  ]
+}
+
+test "putting a chair back doesn't add shared floor to the two corridors" {
+  tab = open_plan(Example.two_corridors.plan())
+  figures = figures_and_advice(tab)
+  expect totals(tab)[1] == "0.6 m"
+
+  press_at(tab, 6.5, 5.5)
+  tab.click("Remove")
+  tab.click("Add chair")
+  press_at(tab, 7.0, 5.5)
+  expect tab.is_visible("Chair 3, column 7, row 5, facing south")
+  expect figures_and_advice(tab) == figures
+}
+
+test "all six orders of placing three chairs get the same figures and advice" {
+  first = open_plan(three_chairs([7, 11, 15]))
+  expect first.texts(css(".layout:first-child .value"))[1..] == ["1.8 m", "1.2 m", "31.2 m"]
+  expect first.texts(css(".verdict")) == ["Yes. The best is to swap Pack and Sterilize."]
+  for index, columns in [[7, 15, 11], [11, 7, 15], [11, 15, 7], [15, 7, 11], [15, 11, 7]] {
+    other = open_plan(three_chairs(columns), browser: "other {index}")
+    expect figures_and_advice(other) == figures_and_advice(first)
+  }
+}
+
+test "a file that lists everything backwards opens with the same figures, and other numbers" {
+  plan = three_chairs([7, 11, 15])
+  tab = open_plan(plan)
+  figures = figures_and_advice(tab)
+  expect tab.is_visible("Chair 1, column 7, row 6, facing south")
+  tab.click("Download")
+
+  file = tab.downloads()[0].text()
+  (pieces, plumbing) = (json.encode(plan.pieces), json.encode(plan.plumbing.keys()))
+  expect file.contains(pieces) and file.contains(plumbing)
+  backwards = file
+    .replace(pieces, json.encode(plan.pieces.reversed()))
+    .replace(plumbing, json.encode(plan.plumbing.keys().reversed()))
+  tab.add_file("plan.json", "application/json", backwards.bytes)
+  tab.type(css("input[type=file]"), "plan.json")
+  expect tab.is_visible("Chair 3, column 7, row 6, facing south")
+  expect figures_and_advice(tab) == figures
+}
+
+test "two chairs that are dragged to each other's places keep their numbers, and the figures" {
+  tab = open_plan(three_chairs([7, 11, 15]))
+  figures = figures_and_advice(tab)
+  drag(tab, (6.5, 6.5), (3.5, 6.5))
+  drag(tab, (14.5, 6.5), (6.5, 6.5))
+  drag(tab, (3.5, 6.5), (14.5, 6.5))
+  expect tab.is_visible("Chair 1, column 15, row 6, facing south")
+  expect tab.is_visible("Chair 3, column 7, row 6, facing south")
+  expect figures_and_advice(tab) == figures
+}
