@@ -71,6 +71,15 @@ pub fn Plan.chair_number(self, piece: Piece) -> Int? {
   @chairs().find(piece).map(index => index + 1)
 }
 
+// The two plans differ only in the order that things were drawn in.
+pub spec fn is_same_floor(a: Plan, b: Plan) -> Bool {
+  a.room == b.room
+    and is_permutation(a.pieces, b.pieces)
+    and a.partitions == b.partitions
+    and a.plumbing == b.plumbing
+    and a.is_sterilizer_plumbed == b.is_sterilizer_plumbed
+}
+
 pub fn Plan.needs_water(self, kind: Kind) -> Bool {
   kind == :wash or (kind == :sterilize and @is_sterilizer_plumbed)
 }

@@ -62,3 +62,19 @@ pub fn random_plan(seed: u32) -> Plan {
   plan.set_sterilizer_plumbed(dice.below(2) == 0)
   plan
 }
+
+// The same floor, with its pieces, partitions and plumbing drawn in a random order.
+pub fn redrawn(plan: Plan, seed: u32) -> Plan {
+  var dice = random.new(seed)
+  var pieces = copy plan.pieces, partitions = plan.partitions.keys(), plumbing = plan.plumbing.keys()
+  dice.shuffle(edit pieces)
+  dice.shuffle(edit partitions)
+  dice.shuffle(edit plumbing)
+
+  var other = Plan(plan.room)
+  for piece in pieces { other.put(piece) }
+  for line in partitions { other.add_partition(line) }
+  for place in plumbing { other.add_plumbing(place) }
+  other.set_sterilizer_plumbed(plan.is_sterilizer_plumbed)
+  other
+}

@@ -1,7 +1,7 @@
 // All that the page has to say about one layout.
 import ./conflicts { Conflicts, find_conflicts }
 import ./double_back { DoubleBack, find_double_backs }
-import ./plan { Plan }
+import ./plan { Plan, is_same_floor }
 import ./routes { Routes, trace_routes }
 
 pub data Survey {
@@ -36,6 +36,14 @@ pub fn survey(plan: Plan) -> Survey {
   }
 
   Survey { plan, routes, conflicts, double_backs, score }
+}
+
+// The order that a floor was drawn in makes no difference to anything that's found.
+pub proof fn same_floor_same_survey(a: Plan, b: Plan) {
+  require is_same_floor(a, b)
+  claim if survey(a) returns first {
+    if survey(b) returns second { identical(Survey { ..first, plan: b }, second) }
+  }
 }
 
 // Lower is better. Length comes before the number of conflicts, since joining two stretches into

@@ -1,5 +1,5 @@
 import ./grid { square }
-import ./sketch { random_plan, sketch }
+import ./sketch { random_plan, redrawn, sketch }
 import ./survey { Score }
 
 // The chair's trays are handed over at the left end of the counter's aisle.
@@ -66,6 +66,16 @@ test "a swap is ruled out only for water, and never loses a route" (seed: u32) {
   for tried in trials.suggestions {
     expect tried.survey.routes.trays.size == before.routes.trays.size
     expect tried.survey.score.dry_stations <= before.score.dry_stations
+  }
+}
+
+test "the same floor gets the same swaps, however it was drawn" (seed: u32, order: u32) {
+  plan = random_plan(seed)
+  (first, second) = (try_swaps(plan), try_swaps(redrawn(plan, order)))
+  expect names(first) == names(second) and first.ruled_out == second.ruled_out
+  for index, tried in first.suggestions {
+    other = second.suggestions[index].survey
+    expect Survey { ..tried.survey, plan: other.plan } == other
   }
 }
 
