@@ -26,6 +26,9 @@ experimental, and it has only been tried in Chromium.
 
 **Proved,** for every plan. A proof says nothing about a call that panics or never ends.
 
+- Two plans with the same room, pieces, partitions, plumbing and sterilizer switch get the same
+  routes, conflicts, double-backs and totals, whatever order they were drawn in. (`survey.stet`,
+  `plan.stet`)
 - Every tray route leaves a chair, stops at Wash, Pack, Sterilize and Store in that order, and comes
   back to the same chair. It's used up to the sterilizer, and clean after it. (`routes.stet`)
 - Each leg of any route is a shortest walk between its ends, and goes through no wall, partition or
@@ -45,7 +48,10 @@ experimental, and it has only been tried in Chromium.
 - Tallying the routes into steps and squares, and what counts as a handover. The conflicts of random
   plans are compared with a slow model.
 - Doubling back, the scores, and that a swap is ruled out only for water or a missing station.
-- The choice among equally short walks, all editing, and everything that's drawn or worded.
+- That the same floor gets the same swaps, in the same order. Random floors are redrawn in random
+  orders and compared.
+- Which of several equally short walks is taken, all editing, and everything that's drawn or
+  worded.
 
 ## What the brief left open
 
@@ -57,8 +63,17 @@ experimental, and it has only been tried in Chromium.
 - Only different kinds of traffic conflict. A stretch is one conflict even if all three kinds use
   it, and its entry says how far each pair goes together. A used tray that ends where a clean one
   begins is a handover, and isn't a conflict unless someone else comes through that square.
-- Among equally short walks, each route takes the one that best avoids those traced before it, with
-  visitors first. So another choice of shortest walks could sometimes have fewer conflicts.
+- The floor can't say which of several equally short walks someone takes, so one rule does. All the
+  visitors are traced first, and then the trays. Both go by where each chair's top left square is,
+  from left to right, and from top to bottom within a column. Each leg takes the shortest walk that
+  best keeps clear of the other kinds of traffic traced before it.
+- That rule doesn't look for the fewest conflicts, so another choice of shortest walks could have
+  fewer. **A floor's mirror image can get other figures and other advice,** and so can a floor that's
+  turned round, since another chair then goes first. A chair's tray also stays on the same side of
+  its headrest. "The narrow floor" has 3.6 m of shared floor, and its mirror image has 6.0 m.
+- Chairs are numbered in the order that they were placed, and keep their numbers when they're moved.
+  The numbers affect no route. Trays' stops are listed by number, and chairs' warnings in the order
+  of tracing.
 - The counter doubles back at a station that's on no shortest walk between its two neighbors in the
   sequence.
 - Washing always needs water, and the sterilizer does if you say so. A station has water when its

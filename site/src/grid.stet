@@ -7,14 +7,17 @@ const decimeters_per_square = 6
 // This is far wider than any floor, so a piece can hang over the edge while it's dragged.
 pub type Coordinate = Int where -1000 <= it <= 1000
 
-// x counts from the left, and y from the top.
+// x counts from the left, and y from the top. Squares are ordered from left to right, and then from
+// top to bottom.
 pub data Square { x: Coordinate, y: Coordinate }
 pub Square is Json
+pub Square is Ordered
 
 // The line between two squares that are side by side. A partition stands on one, and a step
 // crosses one.
 pub data Edge { first: Square, second: Square }
 pub Edge is Json
+pub Edge is Ordered
 
 pub table Direction | dx: Int | dy: Int {
   north             | 0       | -1

@@ -5,8 +5,9 @@ import ./wording
 
 pub view Itineraries(survey: Survey) {
   <div class="itineraries">
-    for index, route in survey.routes.trays key index {
-      name = wording.name_of(survey.plan, route.chair)
+    for index, chair in survey.plan.chairs() key index {
+      route = survey.routes.trays.first_where(it => it.chair == chair) else continue
+      name = wording.name_of(survey.plan, chair)
       <ol aria-label="The tray from {name}">
         <li><b>{name}</b></li>
         for position, leg in route.legs key position {

@@ -80,6 +80,43 @@ pub spec fn is_same_floor(a: Plan, b: Plan) -> Bool {
     and a.is_sterilizer_plumbed == b.is_sterilizer_plumbed
 }
 
+// The same floor with everything listed from left to right, which leaves no trace of how it was
+// drawn. Its chairs' numbers aren't the ones that the dentist sees.
+pub fn Plan.sorted(self) -> Plan {
+  claim is_same_floor(result, self)
+
+  Plan {
+    ..self,
+    pieces: by_corner(@pieces),
+    partitions: in_order(@partitions),
+    plumbing: in_order(@plumbing),
+  }
+}
+
+fn by_corner(pieces: [Piece]) -> List<Piece> { pieces.sorted_by(piece => piece.corner) }
+
+fn in_order<T: Key + Copy + Ordered>(items: Set<T>) -> Set<T> { Set.of(items.keys().sorted()) }
+
+pub proof fn same_floor_sorts_alike(a: Plan, b: Plan) {
+  require is_same_floor(a, b)
+  claim identical(a.sorted(), b.sorted())
+
+  // Pieces don't overlap, so no two of them tie.
+  prove every piece in b.pieces { piece.covers(piece.corner) }
+  prove b.pieces.all_distinct(piece => piece.corner)
+
+  permutation_sorted(by_corner(a.pieces), by_corner(b.pieces), (x, y) => x.corner < y.corner)
+  equal_sets_sort_alike(a.partitions, b.partitions)
+  equal_sets_sort_alike(a.plumbing, b.plumbing)
+}
+
+proof fn equal_sets_sort_alike<T: Key + Copy + Ordered>(a: Set<T>, b: Set<T>) {
+  require a == b
+  claim identical(a.keys().sorted(), b.keys().sorted())
+
+  same_members_sorted(a.keys().sorted(), b.keys().sorted(), (x, y) => x < y)
+}
+
 pub fn Plan.needs_water(self, kind: Kind) -> Bool {
   kind == :wash or (kind == :sterilize and @is_sterilizer_plumbed)
 }

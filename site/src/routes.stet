@@ -29,7 +29,8 @@ pub data Routes {
 
 pub fn Routes.legs(self) -> List<Leg> { (@visits + @trays).flat_map(route => copy route.legs) }
 
-// Visitors are routed first, since they pay no attention to where the trays go.
+// Visitors are routed first, since they pay no attention to where the trays go. Each route avoids
+// those before it, so the order of the chairs matters, and `survey` passes a sorted plan.
 pub fn trace_routes(plan: Plan) -> Routes {
   claim every route in result.trays { is_circuit(plan, route) }
   claim every route in result.visits { is_visit(plan, route) }

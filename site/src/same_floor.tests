@@ -3,9 +3,10 @@ import json
 import test_tabs { BrowserTab, css, open_blank_tab, open_tab }
 import ./acting { drag, press_at, totals }
 import ./examples { Example }
-import ./grid { square }
+import ./grid { edge, square }
 import ./piece { Kind, Piece }
 import ./plan { Plan }
+import ./survey { survey }
 
 with test_tabs
 
@@ -129,4 +130,32 @@ test "two chairs that are dragged to each other's places keep their numbers, and
   expect tab.is_visible("Chair 1, column 15, row 6, facing south")
   expect tab.is_visible("Chair 3, column 7, row 6, facing south")
   expect figures_and_advice(tab) == figures
+}
+
+test "chairs are traced from left to right, and then from top to bottom" {
+  plan = floor_of([(:chair, 9, 2), (:chair, 5, 6), (:chair, 5, 2), (:entrance, 1, 5)], [])
+  expect survey(plan).routes.visits.map(route => plan.chair_number(route.chair)) == [3, 2, 1]
+}
+
+test "a mirror image is another floor, and can get other figures" {
+  plan = Example.narrow_floor.plan()
+  var mirrored = Plan(plan.room)
+  for piece in plan.pieces {
+    facing = if piece.facing is :east | :west {
+      piece.turned().turned().facing
+    } else {
+      piece.facing
+    }
+
+    corner = square(20 - piece.corner.x - piece.columns(), piece.corner.y)
+    mirrored.put(Piece { ..piece, corner, facing })
+  }
+
+  for line in plan.partitions {
+    mirrored.add_partition(
+      edge(square(19 - line.first.x, line.first.y), square(19 - line.second.x, line.second.y))
+    )
+  }
+
+  expect totals(open_plan(mirrored)) == ["5", "6.0 m", "2.4 m"]
 }

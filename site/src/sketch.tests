@@ -66,7 +66,9 @@ pub fn random_plan(seed: u32) -> Plan {
 // The same floor, with its pieces, partitions and plumbing drawn in a random order.
 pub fn redrawn(plan: Plan, seed: u32) -> Plan {
   var dice = random.new(seed)
-  var pieces = copy plan.pieces, partitions = plan.partitions.keys(), plumbing = plan.plumbing.keys()
+  var pieces = copy plan.pieces
+  var partitions = plan.partitions.keys()
+  var plumbing = plan.plumbing.keys()
   dice.shuffle(edit pieces)
   dice.shuffle(edit partitions)
   dice.shuffle(edit plumbing)

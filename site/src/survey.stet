@@ -1,7 +1,7 @@
 // All that the page has to say about one layout.
 import ./conflicts { Conflicts, find_conflicts }
 import ./double_back { DoubleBack, find_double_backs }
-import ./plan { Plan, is_same_floor }
+import ./plan { Plan, is_same_floor, same_floor_sorts_alike }
 import ./routes { Routes, trace_routes }
 
 pub data Survey {
@@ -24,11 +24,12 @@ pub data Score {
 pub fn survey(plan: Plan) -> Survey {
   claim identical(result.plan, plan)
 
-  routes = trace_routes(plan)
+  sorted = plan.sorted()
+  routes = trace_routes(sorted)
   conflicts = find_conflicts(routes.traffic)
-  double_backs = find_double_backs(plan)
+  double_backs = find_double_backs(sorted)
   score = Score {
-    dry_stations: plan.dry_stations().size,
+    dry_stations: sorted.dry_stations().size,
     conflicts: conflicts.count(),
     shared: conflicts.shared_steps(),
     doubled_back: double_backs.sum(turn => turn.steps),
@@ -44,6 +45,8 @@ pub proof fn same_floor_same_survey(a: Plan, b: Plan) {
   claim if survey(a) returns first {
     if survey(b) returns second { identical(Survey { ..first, plan: b }, second) }
   }
+
+  same_floor_sorts_alike(a, b)
 }
 
 // Lower is better. Length comes before the number of conflicts, since joining two stretches into
