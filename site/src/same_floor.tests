@@ -132,6 +132,33 @@ test "two chairs that are dragged to each other's places keep their numbers, and
   expect figures_and_advice(tab) == figures
 }
 
+test "a conflict that's as near to two stations has the same name, whichever was placed first" {
+  others: List<(Kind, Int, Int)> = [
+    (:entrance, 1, 5), (:chair, 11, 6), (:wash, 11, 1), (:store, 17, 1),
+  ]
+  tied: List<(Kind, Int, Int)> = [(:sterilize, 13, 1), (:pack, 15, 1)]
+  for index, pair in [tied, tied.reversed()] {
+    tab = open_plan(floor_of(others + pair, [11]), browser: "order {index}")
+    expect totals(tab)[..2] == ["1", "1.2 m"]
+    expect tab.texts(css(".findings li:first-child strong")) == ["Shared stretch near Sterilize"]
+  }
+}
+
+test "two dry stations are listed and outlined alike, whichever was placed first" {
+  dry: List<(Kind, Int, Int)> = [(:wash, 11, 1), (:sterilize, 12, 1)]
+  for index, pair in [dry, dry.reversed()] {
+    tab = open_plan(floor_of(pair, []), browser: "order {index}")
+    tab.click("Sterilizer needs water")
+    expect tab.texts(css(".report .alert"))[2..] == [
+      "The washing station needs water, but isn't on plumbing.",
+      "The sterilizer needs water, but isn't on plumbing.",
+    ]
+
+    // The one that's drawn later covers part of its neighbor's outline.
+    expect drawn(tab, ".furniture", "transform") == ["translate(630 30)", "translate(690 30)"]
+  }
+}
+
 test "chairs are traced from left to right, and then from top to bottom" {
   plan = floor_of([(:chair, 9, 2), (:chair, 5, 6), (:chair, 5, 2), (:entrance, 1, 5)], [])
   expect survey(plan).routes.visits.map(route => plan.chair_number(route.chair)) == [3, 2, 1]
