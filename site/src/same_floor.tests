@@ -6,6 +6,7 @@ import ./examples { Example }
 import ./grid { edge, square }
 import ./piece { Kind, Piece }
 import ./plan { Plan }
+import ./sketch { random_plan, redrawn, unnumbered }
 import ./survey { survey }
 
 with test_tabs
@@ -49,6 +50,21 @@ fn drawn(tab: BrowserTab, mark: Str, attribute: Str) -> List<Text> {
   }
 
   values
+}
+
+// The report, the advice and each layer of the drawing.
+fn all_shown(plan: Plan, browser: Str) -> List<Text> {
+  tab = open_plan(plan, browser: browser)
+  var shown =
+    tab.texts(css(".report")).map(text => unnumbered(plan, text)) + figures_and_advice(tab)
+  for mark in [".lane .line", ".band .stretch", ".partition"] { shown += drawn(tab, mark, "d") }
+  for mark in [".furniture", ".plumbing", ".letter"] { shown += drawn(tab, mark, "transform") }
+  shown
+}
+
+test "the page shows the same floor alike, however it was drawn" (seed: u32, order: u32) {
+  plan = random_plan(seed)
+  expect all_shown(redrawn(plan, order), "redrawn") == all_shown(plan, "original")
 }
 
 test "a chair that's removed and put back changes nothing but the chairs' numbers" {

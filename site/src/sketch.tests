@@ -80,3 +80,14 @@ pub fn redrawn(plan: Plan, seed: u32) -> Plan {
   other.set_sterilizer_plumbed(plan.is_sterilizer_plumbed)
   other
 }
+
+// Names each chair by where it stands, since its number may differ between two drawings of a floor.
+pub fn unnumbered(plan: Plan, sentence: Str) -> Text {
+  var text: Text = sentence
+  for index, chair in reverse plan.chairs() {
+    place = "at ({chair.corner.x}, {chair.corner.y})"
+    for word in ["Chair", "chair"] { text = text.replace("{word} {index + 1}", "{word} {place}") }
+  }
+
+  text
+}

@@ -1,5 +1,5 @@
 import ./grid { edge, square }
-import ./sketch { sketch }
+import ./sketch { random_plan, redrawn, sketch, unnumbered }
 import ./survey { survey }
 
 fn warnings(plan: Plan) -> List<Text> { warnings_of(survey(plan)) }
@@ -18,4 +18,16 @@ test "each reason for a missing route is given once" {
     "Trays can't reach the sterilizer. Clear the square in front of it, or turn it.",
     "The washing station needs water, but isn't on plumbing.",
   ]
+}
+
+fn all_wording(plan: Plan) -> (List<Finding>, List<Text>) {
+  (
+    findings_of(survey(plan)).map(it => Finding { ..it, title: unnumbered(plan, it.title) }),
+    warnings(plan).map(warning => unnumbered(plan, warning)),
+  )
+}
+
+test "the same floor is worded alike, however it was drawn" (seed: u32, order: u32) {
+  plan = random_plan(seed)
+  expect all_wording(redrawn(plan, order)) == all_wording(plan)
 }
