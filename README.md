@@ -48,8 +48,8 @@ experimental, and it has only been tried in Chromium.
 - Tallying the routes into steps and squares, and what counts as a handover. The conflicts of random
   plans are compared with a slow model.
 - Doubling back, the scores, and that a swap is ruled out only for water or a missing station.
-- That the same floor gets the same swaps, in the same order. Random floors are redrawn in random
-  orders and compared.
+- That the same floor gets the same swaps in the same order, and the same letters, names, warnings
+  and picture. Random floors are redrawn in random orders and compared.
 - Which of several equally short walks is taken, all editing, and everything that's drawn or
   worded.
 
@@ -73,7 +73,9 @@ experimental, and it has only been tried in Chromium.
   its headrest. "The narrow floor" has 3.6 m of shared floor, and its mirror image has 6.0 m.
 - Chairs are numbered in the order that they were placed, and keep their numbers when they're moved.
   The numbers affect no route. Trays' stops are listed by number, and chairs' warnings in the order
-  of tracing.
+  of tracing. Tab goes through the pieces in the order that they were placed.
+- A conflict is named after the nearest chair, station, desk or entrance. A tie goes to the one on
+  the left, and then to the upper one.
 - The counter doubles back at a station that's on no shortest walk between its two neighbors in the
   sequence.
 - Washing always needs water, and the sterilizer does if you say so. A station has water when its

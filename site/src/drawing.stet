@@ -20,7 +20,7 @@ pub view Drawing(
 ) {
   live findings = wording.findings_of(survey)
 
-  plan = survey.plan
+  plan = survey.sorted
 
   <svg
     class="drawing"
@@ -38,7 +38,7 @@ pub view Drawing(
     for index, piece in plan.pieces key index {
       <Furniture
         piece={piece}
-        number={plan.chair_number(piece)}
+        number={survey.plan.chair_number(piece)}
         is_dry={plan.dry_stations().has(piece)}
         is_small={is_small}
       />

@@ -62,9 +62,12 @@ fn all_shown(plan: Plan, browser: Str) -> List<Text> {
   shown
 }
 
-test "the page shows the same floor alike, however it was drawn" (seed: u32, order: u32) {
+// Reading a whole page back is slow, so it's swaps.tests and wording.tests that try many floors.
+test "the page shows the same floor alike, however it was drawn" {
+  set_time_limit(120s)
+  seed = u32(each(0..10))
   plan = random_plan(seed)
-  expect all_shown(redrawn(plan, order), "redrawn") == all_shown(plan, "original")
+  expect all_shown(redrawn(plan, seed), "redrawn") == all_shown(plan, "original")
 }
 
 test "a chair that's removed and put back changes nothing but the chairs' numbers" {
@@ -81,6 +84,7 @@ test "a chair that's removed and put back changes nothing but the chairs' number
   expect tab.is_visible("Chair 3, column 7, row 1, facing north")
   expect figures_and_advice(tab) == figures
   expect drawn(tab, ".lane .line", "d") == routes
+  expect tab.texts(css(".board .chair-number")) == ["3", "1", "2"]
   expect tab.texts(css(".findings li")) == findings.map(
     text => text
       .replace("Chair 1", "#")

@@ -5,7 +5,10 @@ import ./plan { Plan, is_same_floor, same_floor_sorts_alike }
 import ./routes { Routes, trace_routes }
 
 pub data Survey {
+  // The plan as it was drawn, whose order gives the chairs their numbers.
   plan: Plan,
+  // The same floor, for anything else that goes by the order of its parts.
+  sorted: Plan,
   routes: Routes,
   conflicts: Conflicts,
   double_backs: List<DoubleBack>,
@@ -36,7 +39,7 @@ pub fn survey(plan: Plan) -> Survey {
     carried: routes.trays.sum(route => route.legs.sum(leg => leg.steps())),
   }
 
-  Survey { plan, routes, conflicts, double_backs, score }
+  Survey { plan, sorted, routes, conflicts, double_backs, score }
 }
 
 // The order that a floor was drawn in makes no difference to anything that's found.

@@ -37,7 +37,7 @@ pub data Finding {
 pub fn findings_of(survey: Survey) -> List<Finding> {
   var findings = List<Finding>()
   for conflict in survey.conflicts.all() {
-    place = nearest_landmark(survey.plan, conflict.middle())
+    place = nearest_landmark(survey, conflict.middle())
     steps = conflict.steps().size
     findings.push(Finding {
       letter: letter(findings.size),
@@ -72,14 +72,15 @@ fn describe_meeting(meeting: Meeting) -> Text {
   if meeting.steps == 0 { "{who} cross" } else { "{who} share {meters(meeting.steps)}" }
 }
 
-fn nearest_landmark(plan: Plan, square: Square) -> Text {
-  landmarks = plan.pieces.filter(piece => piece.kind is not :worktop | :cabinet | :bench)
+// Of two that are as near, it takes the one on the left, or else the upper one.
+fn nearest_landmark(survey: Survey, square: Square) -> Text {
+  landmarks = survey.sorted.pieces.filter(piece => piece.kind is not :worktop | :cabinet | :bench)
   nearest = landmarks.min_by(piece => {
     place = if piece.kind == :chair { piece.tray_spot().reach } else { piece.corner }
     (place.x - square.x).pow(2) + (place.y - square.y).pow(2)
   })
 
-  name_of(plan, nearest else panic("routes met on a floor with no stops"))
+  name_of(survey.plan, nearest else panic("routes met on a floor with no stops"))
 }
 
 // What has to be put right before the figures tell the whole story.
@@ -96,7 +97,7 @@ pub fn warnings_of(survey: Survey) -> List<Text> {
     if describe_problem(plan, problem) is some(sentence) { warnings.push(sentence) }
   }
 
-  for station in plan.dry_stations() {
+  for station in survey.sorted.dry_stations() {
     warnings.push("The {station.kind.noun} needs water, but isn't on plumbing.")
   }
 
