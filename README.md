@@ -68,9 +68,10 @@ experimental, and it has only been tried in Chromium.
   from left to right, and from top to bottom within a column. Each leg takes the shortest walk that
   best keeps clear of the other kinds of traffic traced before it.
 - That rule doesn't look for the fewest conflicts, so another choice of shortest walks could have
-  fewer. **A floor's mirror image can get other figures and other advice,** and so can a floor that's
-  turned round, since another chair then goes first. A chair's tray also stays on the same side of
-  its headrest. "The narrow floor" has 3.6 m of shared floor, and its mirror image has 6.0 m.
+  fewer. **A floor's mirror image can get other figures and other advice,** and so can a floor
+  that's turned round, since another chair then goes first. Nor can a chair itself be mirrored: its
+  headrest is always on the same side. "The narrow floor" has 3.6 m of shared floor, and its mirror
+  image has 6.0 m.
 - Chairs are numbered in the order that they were placed, and keep their numbers when they're moved.
   The numbers affect no route. Trays' stops are listed by number, and chairs' warnings in the order
   of tracing. Tab goes through the pieces in the order that they were placed.

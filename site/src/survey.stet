@@ -25,7 +25,7 @@ pub data Score {
 }
 
 pub fn survey(plan: Plan) -> Survey {
-  claim identical(result.plan, plan)
+  claim identical(result.plan, plan) and is_same_floor(result.sorted, plan)
 
   sorted = plan.sorted()
   routes = trace_routes(sorted)
