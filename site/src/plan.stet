@@ -60,6 +60,10 @@ pub fn Plan.new(room: Room) -> Plan { Plan { room } }
 
 pub fn Plan.find(self, kind: Kind) -> Piece? { @pieces.first_where(piece => piece.kind == kind) }
 
+pub spec fn Plan.lacks(self, kind: Kind) -> Bool {
+  every piece in @pieces { piece.kind != kind }
+}
+
 pub fn Plan.index_at(self, square: Square) -> Size? {
   @pieces.find_where(piece => piece.covers(square))
 }

@@ -1,5 +1,5 @@
 // Tries every swap of two stations.
-import ./piece { Kind }
+import ./piece { Kind, Piece }
 import ./plan { Plan, SwapRefusal }
 import ./survey { Survey, survey }
 
@@ -21,11 +21,16 @@ pub data RuledOut { swap: Swap, reason: SwapRefusal }
 pub data Trials { suggestions: List<Suggestion> = [], ruled_out: List<RuledOut> = [] }
 
 pub fn try_swaps(plan: Plan) -> Trials {
-  // Every swap is tried.
-  claim every swap in all_swaps {
-    result.suggestions.any(tried => tried.swap == swap)
-      or result.ruled_out.any(tried => tried.swap == swap)
-  }
+  // Any two stations are tried, and only once.
+  claim every swap: Swap { times_tried(result, swap) == 1 }
+
+  // A suggestion is this plan with the two stations that it names swapped, and nothing else
+  // changed.
+  claim every tried in result.suggestions { is_swapped(plan, tried.swap, tried.survey.plan) }
+
+  // A swap is ruled out just when there's a reason, and the one that's given is true.
+  claim every tried in result.ruled_out { rules_out(plan, tried.swap, tried.reason) }
+  claim every tried in result.suggestions { is_allowed(plan, tried.swap) }
 
   // No suggestion takes a station that needs water to a square that has none.
   claim every suggestion in result.suggestions { keeps_water(plan, suggestion.survey.plan) }
@@ -36,9 +41,12 @@ pub fn try_swaps(plan: Plan) -> Trials {
   }
 
   var trials = Trials {}
-  for swap in all_swaps {
-    var swapped = copy plan
-    swapped.swap(swap.first, swap.second) catch reason {
+  for at, swap in all_swaps {
+    invariant every pair: Swap {
+      times_tried(trials, pair) == all_swaps[..at].count(done => is_same_pair(done, pair))
+    }
+
+    swapped = with_swap(plan, swap) catch reason {
       trials.ruled_out.push(RuledOut { swap, reason })
       continue
     }
@@ -50,11 +58,64 @@ pub fn try_swaps(plan: Plan) -> Trials {
   trials
 }
 
-// This names the stations itself, so that a slip in `needs_water` would break it.
+fn with_swap(plan: Plan, swap: Swap) -> Plan {
+  claim if succeeds { is_swapped(plan, swap, result) and keeps_water(plan, result) }
+  claim if succeeds { is_allowed(plan, swap) }
+  claim if fails SwapRefusal(reason) { rules_out(plan, swap, reason) }
+
+  var swapped = copy plan
+  swapped.swap(swap.first, swap.second)
+  swapped
+}
+
+spec fn times_tried(trials: Trials, swap: Swap) -> Int {
+  trials.suggestions.count(tried => is_same_pair(tried.swap, swap))
+    + trials.ruled_out.count(tried => is_same_pair(tried.swap, swap))
+}
+
+spec fn is_same_pair(a: Swap, b: Swap) -> Bool {
+  a == b or (a.first == b.second and a.second == b.first)
+}
+
+spec fn is_swapped(before: Plan, swap: Swap, after: Plan) -> Bool {
+  after.room == before.room
+    and after.partitions == before.partitions
+    and after.plumbing == before.plumbing
+    and after.is_sterilizer_plumbed == before.is_sterilizer_plumbed
+    and after.pieces.size == before.pieces.size
+    and (every i, piece in before.pieces {
+      after.pieces[i] == Piece { ..piece, kind: partner(swap, piece.kind) else piece.kind }
+    })
+}
+
+// The station that this one changes places with, if it's one of the two.
+spec fn partner(swap: Swap, kind: Kind) -> Kind? {
+  if kind == swap.first { swap.second } else if kind == swap.second { swap.first } else { none }
+}
+
+spec fn is_allowed(plan: Plan, swap: Swap) -> Bool {
+  every reason: SwapRefusal { not rules_out(plan, swap, reason) }
+}
+
+spec fn rules_out(plan: Plan, swap: Swap, reason: SwapRefusal) -> Bool {
+  match reason {
+    :missing(kind) => partner(swap, kind) is not none and plan.lacks(kind)
+    :would_be_dry(kind) => is_wet(plan, kind)
+      and (any place in plan.pieces {
+        place.kind == partner(swap, kind) and not plan.plumbing.has(place.corner)
+      })
+  }
+}
+
 spec fn keeps_water(before: Plan, after: Plan) -> Bool {
   every piece in after.pieces {
-    if piece.kind == :wash or (piece.kind == :sterilize and before.is_sterilizer_plumbed) {
+    if is_wet(before, piece.kind) {
       before.pieces.has(piece) or before.plumbing.has(piece.corner)
     }
   }
+}
+
+// This names the stations itself, so that a slip in `needs_water` would break the claims.
+spec fn is_wet(plan: Plan, kind: Kind) -> Bool {
+  kind == :wash or (kind == :sterilize and plan.is_sterilizer_plumbed)
 }

@@ -24,6 +24,25 @@ test "the swap that straightens the counter comes first" {
   expect trials.suggestions[0].survey.plan.find(:pack)?.corner == square(6, 0)
 }
 
+fn five_chairs(counter: Str) -> Plan {
+  sketch([counter, "..........", "C.C.C.C.C.", "..........", "..........", ".........E"])
+}
+
+test "with five chairs, each suggestion is the survey of the counter that it names" {
+  trials = try_swaps(five_chairs("..WZPS...."))
+  counters: List<(Text, Text)> = [
+    ("pack sterilize", "..WPZS...."), ("pack store", "..WZSP...."),
+    ("sterilize store", "..WSPZ...."),
+  ]
+  expect trials.suggestions.size == 3
+  for (name, counter) in counters {
+    (found, expected) =
+      (trials.suggestions[try names(trials).find(name)].survey, survey(five_chairs(counter)))
+    expect found.sorted == expected.sorted and found.routes == expected.routes
+    expect found.score == expected.score and found.routes.trays.size == 5
+  }
+}
+
 test "the washing station only moves to plumbing" {
   var plan = office("....WZPS")
   expect try_swaps(plan).ruled_out.map(tried => tried.reason)
