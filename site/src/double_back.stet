@@ -1,5 +1,6 @@
 // The places where the counter's sequence turns back on itself.
-import ./floor { Floor }
+import ./floor { Floor, fits_colors }
+import ./grid { Square }
 import ./piece { Piece, stations }
 import ./plan { Plan }
 
@@ -8,6 +9,8 @@ import ./plan { Plan }
 pub data DoubleBack { before: Piece, station: Piece, after: Piece, steps: Int }
 
 pub fn find_double_backs(plan: Plan) -> List<DoubleBack> {
+  claim are_double_backs(plan, result)
+
   floor = plan.floor()
   var found = List<DoubleBack>()
   for index in 1..stations.size - 1 {
@@ -21,7 +24,46 @@ pub fn find_double_backs(plan: Plan) -> List<DoubleBack> {
   found
 }
 
+// Every turn is listed once, and nothing else is.
+pub spec fn are_double_backs(plan: Plan, turns: [DoubleBack]) -> Bool {
+  (every turn: DoubleBack { turns.has(turn) == is_double_back(plan, turn) })
+    and turns.all_distinct(turn => turn.station.kind)
+}
+
+// Going by way of the station is longer than going straight past it, by `steps` each way.
+spec fn is_double_back(plan: Plan, turn: DoubleBack) -> Bool {
+  (turn.before.kind, turn.station.kind, turn.after.kind) is (:wash, :pack, :sterilize)
+      | (:pack, :sterilize, :store)
+    and plan.pieces.has(turn.before)
+    and plan.pieces.has(turn.station)
+    and plan.pieces.has(turn.after)
+    and turn.steps > 0
+    and is_detour(plan.floor(), turn.before, turn.station, turn.after, 2 * turn.steps)
+}
+
+spec fn is_detour(floor: Floor, from: Piece, through: Piece, to: Piece, extra: Int) -> Bool {
+  any there: Int, onward: Int, direct: Int {
+    are_apart(floor, from, through, there)
+      and are_apart(floor, through, to, onward)
+      and are_apart(floor, from, to, direct)
+      and there + onward == direct + extra
+  }
+}
+
+spec fn are_apart(floor: Floor, from: Piece, to: Piece, steps: Int) -> Bool {
+  from.tray_spot().is_free(floor)
+    and to.tray_spot().is_free(floor)
+    and floor.is_distance(from.tray_spot().stand, to.tray_spot().stand, steps)
+}
+
 fn detour(floor: Floor, from: Piece, through: Piece, to: Piece) -> Int? {
+  claim every extra: Int {
+    is_detour(floor, from, through, to, extra) == (result == extra)
+  }
+
+  // So half of it is a whole number of steps.
+  claim if result is some(extra) { extra % 2 == 0 }
+
   there = try distance(floor, from, through)
   onward = try distance(floor, through, to)
   direct = try distance(floor, from, to)
@@ -29,7 +71,44 @@ fn detour(floor: Floor, from: Piece, through: Piece, to: Piece) -> Int? {
 }
 
 fn distance(floor: Floor, from: Piece, to: Piece) -> Int? {
+  claim every steps: Int { are_apart(floor, from, to, steps) == (result == steps) }
+  claim if result is some(steps) {
+    fits_colors(from.tray_spot().stand, to.tray_spot().stand, steps)
+  }
+
   (start, end) = (from.tray_spot(), to.tray_spot())
   if not start.is_free(floor) or not end.is_free(floor) { return none }
-  floor.distances_to(end.stand).steps.get(start.stand)
+  floor.distances_to(end.stand).steps_from(start.stand)
+}
+
+// This is why measuring finds the stations that are out of the way: a detour is longer than the
+// direct walk just when no shortest walk goes through its middle stop.
+pub proof fn longer_just_when_out_of_the_way(
+  floor: Floor,
+  from: Square,
+  through: Square,
+  to: Square,
+  there: List<Square>,
+  onward: List<Square>,
+  direct: List<Square>,
+) {
+  require floor.is_shortest_walk(there, from, through)
+    and floor.is_shortest_walk(onward, through, to)
+  require floor.is_shortest_walk(direct, from, to)
+  claim (there.size + onward.size - 1 > direct.size) == (every squares: List<Square> {
+    if floor.is_shortest_walk(squares, from, to) { not squares.has(through) }
+  })
+
+  prove floor.is_walk(there + onward[1..], from, to)
+  prove (there + onward[1..])[there.size - 1] == through
+  prove every squares: List<Square> {
+    every i in 0..squares.size {
+      if floor.is_walk(squares, from, to) and squares[i] == through {
+        there.size + onward.size - 1 <= squares.size
+      }
+    }
+  } by {
+    prove floor.is_walk(squares[..i + 1], from, through)
+      and floor.is_walk(squares[i..], through, to)
+  }
 }

@@ -22,6 +22,7 @@ pub type Distances {
 }
   claim leads_to(@floor, @steps, @goal)
   claim every square, _ in @steps { is_settled(@floor, @steps, square) }
+  claim every _, count in @steps { count < @steps.size }
 
 // From any square but the goal, there's a step to a nearer one.
 spec fn leads_to(floor: Floor, steps: Map<Square, Int>, goal: Square) -> Bool {
@@ -53,6 +54,7 @@ pub fn Floor.distances_to(self, goal: Square) -> Distances {
   while head < queue.size {
     invariant head >= 0 and leads_to(self, steps, goal)
     invariant every square in queue { steps.has(square) }
+    invariant every _, count in steps { count < steps.size }
     invariant every square, _ in steps {
       is_settled(self, steps, square) or queue[head..].has(square)
     }
@@ -68,6 +70,8 @@ pub fn Floor.distances_to(self, goal: Square) -> Distances {
 // neighbors.
 fn Floor.spread(self, here: Square, edit steps: Map<Square, Int>) -> List<Square> {
   proved require steps.has(here)
+  proved require every _, count in steps { count < steps.size }
+  claim every _, count in steps { count < steps.size }
   claim is_settled(self, steps, here)
   claim every square: Square {
     steps.get(square)
@@ -87,6 +91,25 @@ fn Floor.spread(self, here: Square, edit steps: Map<Square, Int>) -> List<Square
   reached
 }
 
+// How far it is to the goal, or none if there's no way there.
+pub fn Distances.steps_from(self, start: Square) -> Int? {
+  claim if result is some(steps) {
+    @floor.is_distance(start, @goal, steps) and fits_colors(start, @goal, steps)
+  }
+
+  claim if result is none { @floor.is_cut_off(start, @goal) }
+
+  proof no_walk_is_shorter(self, start)
+  proof if @steps.has(start) { some_walk_is_as_short(self, start) }
+  prove every squares: List<Square> {
+    if @floor.is_walk(squares, start, @goal) { fits_colors(start, @goal, squares.size - 1) }
+  } by {
+    colors_alternate(@floor, squares, start, @goal)
+  }
+
+  @steps.get(start)
+}
+
 // The neighbors that a shortest walk from this square can go on to.
 pub fn Distances.ways_on(self, from: Square) -> List<Square> {
   steps = @steps.get(from) else return []
@@ -103,12 +126,7 @@ pub fn Distances.walk_from(
   claim if result is some(squares) { @floor.is_shortest_walk(squares, start, @goal) }
   claim if result is none { @floor.is_cut_off(start, @goal) }
 
-  prove every other: List<Square> {
-    if @floor.is_walk(other, start, @goal) { @steps.has(start) and @steps[start] < other.size }
-  } by {
-    no_walk_is_shorter(self, other)
-  }
-
+  proof no_walk_is_shorter(self, start)
   if not @steps.has(start) { return none }
   var squares: List<Square> = [start], here = start
   while here != @goal {
@@ -129,13 +147,70 @@ pub spec fn Floor.is_shortest_walk(self, squares: [Square], from: Square, to: Sq
     })
 }
 
+pub spec fn Floor.is_distance(self, from: Square, to: Square, steps: Int) -> Bool {
+  any squares: List<Square> {
+    @is_shortest_walk(squares, from, to) and squares.size == steps + 1
+  }
+}
+
 pub spec fn Floor.is_cut_off(self, from: Square, to: Square) -> Bool {
   every squares: List<Square> { not @is_walk(squares, from, to) }
 }
 
-proof fn no_walk_is_shorter(distances: Distances, squares: [Square]) {
+proof fn no_walk_is_shorter(distances: Distances, start: Square) {
+  claim every squares: List<Square> {
+    if distances.floor.is_walk(squares, start, distances.goal) {
+      distances.steps.has(start) and distances.steps[start] < squares.size
+    }
+  } by {
+    walk_is_no_shorter(distances, squares)
+  }
+}
+
+proof fn walk_is_no_shorter(distances: Distances, squares: [Square]) {
   require squares.size > 0 and distances.floor.is_walk(squares, squares[0], distances.goal)
   claim distances.steps.has(squares[0]) and distances.steps[squares[0]] < squares.size
 
-  if squares.size > 1 { no_walk_is_shorter(distances, squares[1..]) }
+  if squares.size > 1 { walk_is_no_shorter(distances, squares[1..]) }
+}
+
+proof fn some_walk_is_as_short(distances: Distances, start: Square) {
+  require distances.steps.has(start)
+  decreases distances.steps[start]
+  claim any squares: List<Square> {
+    distances.floor.is_walk(squares, start, distances.goal)
+      and squares.size == distances.steps[start] + 1
+  }
+
+  (floor, steps, goal) = (distances.floor, distances.steps, distances.goal)
+  if start == goal {
+    prove floor.is_walk([start], start, goal)
+  } else {
+    prove every next: Square {
+      if floor.can_step(start, next) and steps.has(next) and steps[next] < steps[start] {
+        any squares: List<Square> {
+          floor.is_walk(squares, start, goal) and squares.size == steps[start] + 1
+        }
+      }
+    } by {
+      some_walk_is_as_short(distances, next)
+      prove every rest: List<Square> {
+        if floor.is_walk(rest, next, goal) and rest.size == steps[start] {
+          floor.is_walk([start] + rest, start, goal)
+        }
+      }
+    }
+  }
+}
+
+// Each step goes from a black square of a chessboard to a white one, or back.
+pub spec fn fits_colors(from: Square, to: Square, steps: Int) -> Bool {
+  (from.x + from.y + to.x + to.y + steps).floor_mod(2) == 0
+}
+
+proof fn colors_alternate(floor: Floor, squares: [Square], from: Square, to: Square) {
+  require floor.is_walk(squares, from, to)
+  claim fits_colors(from, to, squares.size - 1)
+
+  if squares.size > 1 { colors_alternate(floor, squares[1..], squares[1], to) }
 }
