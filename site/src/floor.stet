@@ -110,6 +110,42 @@ pub fn Distances.steps_from(self, start: Square) -> Int? {
   @steps.get(start)
 }
 
+// The place that takes the fewest steps to reach, or the first such. It's none if there's no way to
+// any of them.
+pub fn Floor.nearest(self, start: Square, places: [Square]) -> Square? {
+  claim if result is none {
+    every place in places { @is_cut_off(start, place) }
+  }
+
+  claim if result is some(end) { places.has(end) and not @is_cut_off(start, end) }
+  claim every steps: Int {
+    if result is some(end) and @is_distance(start, end, steps) {
+      every place in places { @takes_at_least(steps, start, place) }
+    }
+  }
+
+  distances = @distances_to(start)
+  prove every place in places {
+    if distances.steps.get(place) is some(steps) {
+      @is_distance(start, place, steps)
+    } else {
+      @is_cut_off(start, place)
+    }
+  } by {
+    no_walk_is_shorter(distances, place)
+    if distances.steps.has(place) { some_walk_is_as_short(distances, place) }
+    walks_go_both_ways(self, place, start)
+  }
+
+  places.filter(place => distances.steps.has(place)).min_by(place => distances.steps[place])
+}
+
+pub spec fn Floor.takes_at_least(self, steps: Int, from: Square, to: Square) -> Bool {
+  every squares: List<Square> {
+    if @is_walk(squares, from, to) { squares.size > steps }
+  }
+}
+
 // The neighbors that a shortest walk from this square can go on to.
 pub fn Distances.ways_on(self, from: Square) -> List<Square> {
   steps = @steps.get(from) else return []
@@ -155,6 +191,22 @@ pub spec fn Floor.is_distance(self, from: Square, to: Square, steps: Int) -> Boo
 
 pub spec fn Floor.is_cut_off(self, from: Square, to: Square) -> Bool {
   every squares: List<Square> { not @is_walk(squares, from, to) }
+}
+
+// It's as far there as it is back.
+pub proof fn walks_go_both_ways(floor: Floor, from: Square, to: Square) {
+  claim floor.is_cut_off(from, to) == floor.is_cut_off(to, from)
+  claim every steps: Int {
+    floor.is_distance(from, to, steps) == floor.is_distance(to, from, steps)
+  }
+
+  prove every squares: List<Square> {
+    if floor.is_walk(squares, from, to) { floor.is_walk(squares.reversed(), to, from) }
+  }
+
+  prove every squares: List<Square> {
+    if floor.is_walk(squares, to, from) { floor.is_walk(squares.reversed(), from, to) }
+  }
 }
 
 proof fn no_walk_is_shorter(distances: Distances, start: Square) {

@@ -78,12 +78,40 @@ spec fn is_carried(plan: Plan, leg: Leg, flow: Flow, from: Piece, to: Kind) -> B
     and plan.floor().is_shortest_walk(leg.squares, from.tray_spot().stand, leg.to.tray_spot().stand)
 }
 
+// A visitor starts at the entrance, calls at the reception desk if there is one, and goes on from
+// that square to the chair.
 spec fn is_visit(plan: Plan, route: Route) -> Bool {
-  every leg in route.legs { is_direct(plan.floor(), leg.squares) }
+  first = route.legs.first() else return false
+  first.from.kind == :entrance and plan.pieces.has(first.from) and match route.legs {
+    [to_chair] => plan.lacks(:reception)
+      and is_shown_in(plan.floor(), to_chair, first.from, first.from.corner, route.chair)
+    [to_desk, to_chair] => to_desk.to.kind == :reception
+      and plan.pieces.has(to_desk.to)
+      and is_shown_in(plan.floor(), to_desk, first.from, first.from.corner, to_desk.to)
+      and is_shown_in(
+        plan.floor(),
+        to_chair,
+        to_desk.to,
+        to_desk.squares[to_desk.squares.size - 1],
+        route.chair,
+      )
+    else => false
+  }
 }
 
-spec fn is_direct(floor: Floor, squares: [Square]) -> Bool {
-  squares.size > 0 and floor.is_shortest_walk(squares, squares[0], squares[squares.size - 1])
+// The leg ends where a visitor can use `to`, and no walk to any such place is shorter.
+spec fn is_shown_in(floor: Floor, leg: Leg, from: Piece, start: Square, to: Piece) -> Bool {
+  leg.flow == :visitors
+    and leg.from == from
+    and leg.to == to
+    and (any spot in to.visitor_spots() {
+      spot.is_free(floor) and floor.is_walk(leg.squares, start, spot.stand)
+    })
+    and (every spot in to.visitor_spots() {
+      if spot.is_free(floor) {
+        floor.takes_at_least(leg.squares.size - 1, start, spot.stand)
+      }
+    })
 }
 
 // A tray that can't reach one of the stations gets no route at all, and never one that skips it.
@@ -129,7 +157,7 @@ fn carry(floor: Floor, flow: Flow, from: Piece, to: Piece, edit traffic: Traffic
 // way out is the same, so it isn't traced again.
 fn visit_to(plan: Plan, floor: Floor, chair: Piece, edit traffic: Traffic) -> Route {
   proved require identical(floor, plan.floor())
-  claim if succeeds { is_visit(plan, result) }
+  claim if succeeds { is_visit(plan, result) and result.chair == chair }
 
   entrance = find(plan, :entrance)
   legs: List<Leg> = if plan.find(:reception) is some(desk) {
@@ -146,16 +174,15 @@ fn visit_to(plan: Plan, floor: Floor, chair: Piece, edit traffic: Traffic) -> Ro
 
 // Walks a visitor to the nearest spot from which they can use a piece.
 fn show_in(floor: Floor, from: Piece, start: Square, to: Piece, traffic: Traffic) -> Leg {
-  claim if succeeds { is_direct(floor, result.squares) }
+  claim if succeeds { is_shown_in(floor, result, from, start, to) }
 
   spots = to.visitor_spots().filter(spot => spot.is_free(floor))
   if spots.is_empty() { fail Problem.no_room_for_visitors(to) }
 
-  steps = floor.distances_to(start).steps
-  nearest = spots.filter(spot => steps.has(spot.stand)).min_by(spot => steps[spot.stand])
-    else fail Problem.no_way(from, to)
-  squares = lane.quietest_walk(floor, start, nearest.stand, :visitors, traffic)
+  end = floor.nearest(start, spots.map(spot => spot.stand)) else fail Problem.no_way(from, to)
+  squares = lane.quietest_walk(floor, start, end, :visitors, traffic)
     else panic("a spot that was reached has no walk")
+  prove floor.is_distance(start, end, squares.size - 1)
   Leg { flow: :visitors, from, to, squares }
 }
 

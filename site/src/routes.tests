@@ -32,6 +32,31 @@ test "a visitor calls at the desk, and then takes the nearest side of the chair"
   expect legs[1].squares == path([(7, 4), (6, 4), (5, 4), (4, 4), (3, 4), (2, 4)])
 }
 
+test "a visitor takes the side of the chair that's nearest on foot, and not the one that looks it" {
+  var plan = sketch(["...C....", "E.......", "........", "........", "........"])
+  expect trace_routes(plan).visits[0].legs.map(leg => leg.squares)
+    == [path([(0, 1), (1, 1), (2, 1)])]
+
+  // The left side can still be reached, but only by way of the foot.
+  for y in 0..4 { plan.add_partition(edge(square(1, y), square(2, y))) }
+  plan.add_partition(edge(square(2, 3), square(2, 4)))
+  leg = trace_routes(plan).visits[0].legs[0]
+  expect leg.squares.last() == square(3, 3) and leg.steps() == 7
+}
+
+test "a visitor takes the end of the desk that's nearest on foot" {
+  plan = sketch(["...R..C.", "E.#.....", "..##....", "........"])
+  legs = trace_routes(plan).visits[0].legs
+  expect legs[0].squares.last() == square(4, 1) and legs[0].steps() == 8
+  expect legs[1].squares == path([(4, 1), (5, 1)])
+}
+
+test "a visitor doesn't reach a chair over a partition" {
+  var plan = sketch(["...C....", "E.......", "........", "........", "........"])
+  plan.add_partition(edge(square(2, 1), square(3, 1)))
+  expect trace_routes(plan).visits[0].legs[0].squares.last() == square(2, 2)
+}
+
 test "with a station missing or walled off, there's no tray route, and the reason is given" {
   var plan = small_office()
   plan.add_partition(edge(square(4, 0), square(4, 1)))
