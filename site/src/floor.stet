@@ -117,6 +117,13 @@ pub fn Floor.nearest(self, start: Square, places: [Square]) -> Square? {
     every place in places { @is_cut_off(start, place) }
   }
 
+  // Then it's no use setting out from anywhere that leads here, either.
+  claim every origin: Square {
+    if result is none and not @is_cut_off(origin, start) {
+      every place in places { @is_cut_off(origin, place) }
+    }
+  }
+
   claim if result is some(end) { places.has(end) and not @is_cut_off(start, end) }
   claim every steps: Int {
     if result is some(end) and @is_distance(start, end, steps) {
@@ -135,6 +142,22 @@ pub fn Floor.nearest(self, start: Square, places: [Square]) -> Square? {
     no_walk_is_shorter(distances, place)
     if distances.steps.has(place) { some_walk_is_as_short(distances, place) }
     walks_go_both_ways(self, place, start)
+  }
+
+  prove every origin: Square {
+    if not @is_cut_off(origin, start) { distances.steps.has(origin) }
+  } by {
+    no_walk_is_shorter(distances, origin)
+  }
+
+  prove every squares: List<Square> {
+    if squares.size > 0
+        and @is_walk(squares, squares[0], squares[squares.size - 1])
+        and distances.steps.has(squares[0]) {
+      distances.steps.has(squares[squares.size - 1])
+    }
+  } by {
+    no_walk_leads_out(distances, squares, squares[0], squares[squares.size - 1])
   }
 
   places.filter(place => distances.steps.has(place)).min_by(place => distances.steps[place])
@@ -224,6 +247,16 @@ proof fn walk_is_no_shorter(distances: Distances, squares: [Square]) {
   claim distances.steps.has(squares[0]) and distances.steps[squares[0]] < squares.size
 
   if squares.size > 1 { walk_is_no_shorter(distances, squares[1..]) }
+}
+
+proof fn no_walk_leads_out(distances: Distances, squares: [Square], from: Square, to: Square) {
+  require distances.floor.is_walk(squares, from, to) and distances.steps.has(from)
+  claim distances.steps.has(to)
+
+  if squares.size > 1 {
+    prove distances.floor.can_step(squares[1], from)
+    no_walk_leads_out(distances, squares[1..], squares[1], to)
+  }
 }
 
 proof fn some_walk_is_as_short(distances: Distances, start: Square) {

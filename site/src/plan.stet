@@ -69,7 +69,16 @@ pub fn Plan.index_at(self, square: Square) -> Size? {
 }
 
 // Chairs are numbered from 1 in this order, which is the order that they were placed in.
-pub fn Plan.chairs(self) -> List<Piece> { @pieces.filter(piece => piece.kind == :chair) }
+pub fn Plan.chairs(self) -> List<Piece> {
+  claim every piece: Piece {
+    result.has(piece) == (@pieces.has(piece) and piece.kind == :chair)
+  }
+
+  claim result.all_distinct(chair => chair)
+
+  prove every piece in @pieces { piece.covers(piece.corner) }
+  @pieces.filter(piece => piece.kind == :chair)
+}
 
 pub fn Plan.chair_number(self, piece: Piece) -> Int? {
   @chairs().find(piece).map(index => index + 1)

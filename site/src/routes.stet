@@ -32,12 +32,16 @@ pub fn Routes.legs(self) -> List<Leg> { (@visits + @trays).flat_map(route => cop
 // Visitors are routed first, since they pay no attention to where the trays go. Each route avoids
 // those before it, so the order of the chairs matters, and `survey` passes a sorted plan.
 pub fn trace_routes(plan: Plan) -> Routes {
-  claim every route in result.trays { is_circuit(plan, route) }
-  claim every route in result.visits { is_visit(plan, route) }
+  claim are_routes_of(plan, result)
 
   floor = plan.floor()
+  chairs = plan.chairs()
   var routes = Routes {}
-  for chair in plan.chairs() {
+  for at, chair in chairs {
+    invariant routes.trays.is_empty()
+    invariant are_visits(plan, chairs[..at], routes.visits, routes.problems)
+    invariant are_real(plan, routes.problems)
+
     visit = visit_to(plan, floor, chair, edit routes.traffic) catch problem {
       routes.problems.add(problem)
       continue
@@ -46,7 +50,11 @@ pub fn trace_routes(plan: Plan) -> Routes {
     routes.visits.push(visit)
   }
 
-  for chair in plan.chairs() {
+  for at, chair in chairs {
+    invariant are_visits(plan, chairs, routes.visits, routes.problems)
+    invariant are_circuits(plan, chairs[..at], routes.trays, routes.problems)
+    invariant are_real(plan, routes.problems)
+
     circuit = circuit_of(plan, floor, chair, edit routes.traffic) catch problem {
       routes.problems.add(problem)
       continue
@@ -56,6 +64,86 @@ pub fn trace_routes(plan: Plan) -> Routes {
   }
 
   routes
+}
+
+pub spec fn are_routes_of(plan: Plan, routes: Routes) -> Bool {
+  are_circuits(plan, plan.chairs(), routes.trays, routes.problems)
+    and are_visits(plan, plan.chairs(), routes.visits, routes.problems)
+    and are_real(plan, routes.problems)
+}
+
+// Each chair has one tray route, or else a reason why none can be walked.
+spec fn are_circuits(plan: Plan, chairs: [Piece], trays: [Route], problems: Set<Problem>) -> Bool {
+  (every route in trays { chairs.has(route.chair) and is_circuit(plan, route) })
+    and trays.all_distinct(route => route.chair)
+    and (every chair in chairs {
+      (any route in trays { route.chair == chair })
+        or (any problem in problems { stops_trays(plan, chair, problem) })
+    })
+}
+
+// The same goes for its visitors.
+spec fn are_visits(plan: Plan, chairs: [Piece], visits: [Route], problems: Set<Problem>) -> Bool {
+  (every route in visits { chairs.has(route.chair) and is_visit(plan, route) })
+    and visits.all_distinct(route => route.chair)
+    and (every chair in chairs {
+      (any route in visits { route.chair == chair })
+        or (any problem in problems { stops_visitors(plan, chair, problem) })
+    })
+}
+
+// There are no false alarms.
+spec fn are_real(plan: Plan, problems: Set<Problem>) -> Bool {
+  every problem in problems {
+    any chair in plan.chairs() {
+      stops_trays(plan, chair, problem) or stops_visitors(plan, chair, problem)
+    }
+  }
+}
+
+spec fn stops_trays(plan: Plan, chair: Piece, problem: Problem) -> Bool {
+  match problem {
+    :missing(kind) => kind is :wash | :pack | :sterilize | :store and plan.lacks(kind)
+    :no_room_for_trays(stop) =>
+      is_tray_stop(plan, chair, stop) and not stop.tray_spot().is_free(plan.floor())
+    :no_way(from, to) => is_tray_stop(plan, chair, from)
+      and is_tray_stop(plan, chair, to)
+      and plan.floor().is_cut_off(from.tray_spot().stand, to.tray_spot().stand)
+    :no_room_for_visitors(_) => false
+  }
+}
+
+spec fn is_tray_stop(plan: Plan, chair: Piece, stop: Piece) -> Bool {
+  stop == chair or (plan.pieces.has(stop) and stop.kind is :wash | :pack | :sterilize | :store)
+}
+
+spec fn stops_visitors(plan: Plan, chair: Piece, problem: Problem) -> Bool {
+  match problem {
+    :missing(kind) => kind == :entrance and plan.lacks(kind)
+    :no_room_for_visitors(stop) =>
+      is_visitor_stop(plan, chair, stop) and has_no_room(plan.floor(), stop)
+    :no_way(from, to) => plan.pieces.has(from)
+      and from.kind is :entrance | :reception
+      and is_visitor_stop(plan, chair, to)
+      and (any entrance in plan.pieces {
+        entrance.kind == :entrance and is_out_of_reach(plan.floor(), entrance.corner, to)
+      })
+    :no_room_for_trays(_) => false
+  }
+}
+
+spec fn is_visitor_stop(plan: Plan, chair: Piece, stop: Piece) -> Bool {
+  stop == chair or (plan.pieces.has(stop) and stop.kind == :reception)
+}
+
+spec fn has_no_room(floor: Floor, stop: Piece) -> Bool {
+  every spot in stop.visitor_spots() { not spot.is_free(floor) }
+}
+
+spec fn is_out_of_reach(floor: Floor, start: Square, stop: Piece) -> Bool {
+  every spot in stop.visitor_spots() {
+    if spot.is_free(floor) { floor.is_cut_off(start, spot.stand) }
+  }
 }
 
 // A tray leaves its chair, stops at all four stations in order, and comes back to the same chair.
@@ -75,6 +163,7 @@ spec fn is_carried(plan: Plan, leg: Leg, flow: Flow, from: Piece, to: Kind) -> B
     and leg.from == from
     and leg.to.kind == to
     and plan.pieces.has(leg.to)
+    and leg.to.tray_spot().is_free(plan.floor())
     and plan.floor().is_shortest_walk(leg.squares, from.tray_spot().stand, leg.to.tray_spot().stand)
 }
 
@@ -117,7 +206,8 @@ spec fn is_shown_in(floor: Floor, leg: Leg, from: Piece, start: Square, to: Piec
 // A tray that can't reach one of the stations gets no route at all, and never one that skips it.
 fn circuit_of(plan: Plan, floor: Floor, chair: Piece, edit traffic: Traffic) -> Route {
   proved require identical(floor, plan.floor()) and plan.pieces.has(chair) and chair.kind == :chair
-  claim if succeeds { is_circuit(plan, result) }
+  claim if succeeds { is_circuit(plan, result) and result.chair == chair }
+  claim if fails Problem(problem) { stops_trays(plan, chair, problem) }
 
   (wash, pack) = (find(plan, :wash), find(plan, :pack))
   (sterilizer, store) = (find(plan, :sterilize), find(plan, :store))
@@ -140,7 +230,17 @@ fn carry(floor: Floor, flow: Flow, from: Piece, to: Piece, edit traffic: Traffic
     result.flow == flow
       and result.from == from
       and result.to == to
+      and to.tray_spot().is_free(floor)
       and floor.is_shortest_walk(result.squares, from.tray_spot().stand, to.tray_spot().stand)
+  }
+
+  claim if fails Problem(problem) {
+    match problem {
+      :no_room_for_trays(stop) =>
+        (stop == from or stop == to) and not stop.tray_spot().is_free(floor)
+      else => problem == :no_way(from, to)
+        and floor.is_cut_off(from.tray_spot().stand, to.tray_spot().stand)
+    }
   }
 
   for piece in [from, to] {
@@ -158,6 +258,7 @@ fn carry(floor: Floor, flow: Flow, from: Piece, to: Piece, edit traffic: Traffic
 fn visit_to(plan: Plan, floor: Floor, chair: Piece, edit traffic: Traffic) -> Route {
   proved require identical(floor, plan.floor())
   claim if succeeds { is_visit(plan, result) and result.chair == chair }
+  claim if fails Problem(problem) { stops_visitors(plan, chair, problem) }
 
   entrance = find(plan, :entrance)
   legs: List<Leg> = if plan.find(:reception) is some(desk) {
@@ -175,6 +276,14 @@ fn visit_to(plan: Plan, floor: Floor, chair: Piece, edit traffic: Traffic) -> Ro
 // Walks a visitor to the nearest spot from which they can use a piece.
 fn show_in(floor: Floor, from: Piece, start: Square, to: Piece, traffic: Traffic) -> Leg {
   claim if succeeds { is_shown_in(floor, result, from, start, to) }
+  claim if fails Problem(problem) {
+    (problem == :no_room_for_visitors(to) and has_no_room(floor, to))
+      or (problem == :no_way(from, to)
+        and is_out_of_reach(floor, start, to)
+        and (every origin: Square {
+          floor.is_cut_off(origin, start) or is_out_of_reach(floor, origin, to)
+        }))
+  }
 
   spots = to.visitor_spots().filter(spot => spot.is_free(floor))
   if spots.is_empty() { fail Problem.no_room_for_visitors(to) }
