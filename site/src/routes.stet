@@ -4,7 +4,7 @@ import ./grid { Square }
 import ./lane
 import ./piece { Kind, Piece }
 import ./plan { Plan }
-import ./traffic { Flow, Traffic }
+import ./traffic { Fact, Flow, Traffic, shows }
 
 // A walk from one stop to the next.
 pub data Leg { flow: Flow, from: Piece, to: Piece, squares: List<Square> }
@@ -40,7 +40,7 @@ pub fn trace_routes(plan: Plan) -> Routes {
   for at, chair in chairs {
     invariant routes.trays.is_empty()
     invariant are_visits(plan, chairs[..at], routes.visits, routes.problems)
-    invariant are_real(plan, routes.problems)
+    invariant are_real(plan, routes.problems) and routes.is_tallied()
 
     visit = visit_to(plan, floor, chair, edit routes.traffic) catch problem {
       routes.problems.add(problem)
@@ -53,7 +53,7 @@ pub fn trace_routes(plan: Plan) -> Routes {
   for at, chair in chairs {
     invariant are_visits(plan, chairs, routes.visits, routes.problems)
     invariant are_circuits(plan, chairs[..at], routes.trays, routes.problems)
-    invariant are_real(plan, routes.problems)
+    invariant are_real(plan, routes.problems) and routes.is_tallied()
 
     circuit = circuit_of(plan, floor, chair, edit routes.traffic) catch problem {
       routes.problems.add(problem)
@@ -70,6 +70,24 @@ pub spec fn are_routes_of(plan: Plan, routes: Routes) -> Bool {
   are_circuits(plan, plan.chairs(), routes.trays, routes.problems)
     and are_visits(plan, plan.chairs(), routes.visits, routes.problems)
     and are_real(plan, routes.problems)
+    and routes.is_tallied()
+}
+
+// The traffic is all that the routes add up to, and nothing more.
+pub spec fn Routes.is_tallied(self) -> Bool {
+  every fact: Fact {
+    @traffic.says(fact)
+      == ((any route in @visits { route.shows(fact) })
+        or (any route in @trays { route.shows(fact) }))
+  }
+}
+
+spec fn Route.shows(self, fact: Fact) -> Bool {
+  any leg in @legs { shows(leg.flow, leg.squares, fact) }
+}
+
+spec fn is_added(before: Traffic, route: Route, after: Traffic) -> Bool {
+  every fact: Fact { after.says(fact) == (before.says(fact) or route.shows(fact)) }
 }
 
 // Each chair has one tray route, or else a reason why none can be walked.
@@ -208,6 +226,11 @@ fn circuit_of(plan: Plan, floor: Floor, chair: Piece, edit traffic: Traffic) -> 
   proved require identical(floor, plan.floor()) and plan.pieces.has(chair) and chair.kind == :chair
   claim if succeeds { is_circuit(plan, result) and result.chair == chair }
   claim if fails Problem(problem) { stops_trays(plan, chair, problem) }
+  claim if succeeds {
+    is_added(old traffic, result, traffic)
+  } else {
+    identical(traffic, old traffic)
+  }
 
   (wash, pack) = (find(plan, :wash), find(plan, :pack))
   (sterilizer, store) = (find(plan, :sterilize), find(plan, :store))
@@ -243,6 +266,12 @@ fn carry(floor: Floor, flow: Flow, from: Piece, to: Piece, edit traffic: Traffic
     }
   }
 
+  claim every fact: Fact {
+    if succeeds {
+      traffic.says(fact) == ((old traffic).says(fact) or shows(flow, result.squares, fact))
+    }
+  }
+
   for piece in [from, to] {
     if not piece.tray_spot().is_free(floor) { fail Problem.no_room_for_trays(piece) }
   }
@@ -259,6 +288,11 @@ fn visit_to(plan: Plan, floor: Floor, chair: Piece, edit traffic: Traffic) -> Ro
   proved require identical(floor, plan.floor())
   claim if succeeds { is_visit(plan, result) and result.chair == chair }
   claim if fails Problem(problem) { stops_visitors(plan, chair, problem) }
+  claim if succeeds {
+    is_added(old traffic, result, traffic)
+  } else {
+    identical(traffic, old traffic)
+  }
 
   entrance = find(plan, :entrance)
   legs: List<Leg> = if plan.find(:reception) is some(desk) {
@@ -269,7 +303,16 @@ fn visit_to(plan: Plan, floor: Floor, chair: Piece, edit traffic: Traffic) -> Ro
     [show_in(floor, entrance, entrance.corner, chair, traffic)]
   }
 
-  for leg in legs { traffic.add(:visitors, leg.squares) }
+  for at, leg in legs {
+    invariant every fact: Fact {
+      traffic.says(fact)
+        == ((old traffic).says(fact)
+          or (any done in legs[..at] { shows(:visitors, done.squares, fact) }))
+    }
+
+    traffic.add(:visitors, leg.squares)
+  }
+
   Route { chair, legs }
 }
 

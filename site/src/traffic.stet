@@ -17,8 +17,44 @@ pub type Traffic {
 
 pub fn Traffic.new() -> Traffic { Traffic {} }
 
+// What the tally can say of a kind of traffic.
+pub spec type Fact = takes(Flow, Edge) | is_on(Flow, Square) | is_passed(Square)
+
+pub spec fn Traffic.says(self, fact: Fact) -> Bool {
+  match fact {
+    :takes(flow, step) => @steps.has(step) and @steps[step].has(flow)
+    :is_on(flow, square) => @squares.has(square) and @squares[square].has(flow)
+    :is_passed(square) => @passed.has(square)
+  }
+}
+
+// Whether one walk makes the fact true.
+pub spec fn shows(walker: Flow, walk: [Square], fact: Fact) -> Bool {
+  any index in 0..walk.size { shows_at(walker, walk, index, fact) }
+}
+
+spec fn shows_at(walker: Flow, walk: [Square], index: Int, fact: Fact) -> Bool {
+  require 0 <= index < walk.size
+
+  match fact {
+    :takes(flow, step) =>
+      flow == walker and index > 0 and step == edge(walk[index - 1], walk[index])
+    :is_on(flow, square) => flow == walker and square == walk[index]
+    :is_passed(square) => 0 < index < walk.size - 1 and square == walk[index]
+  }
+}
+
 pub fn Traffic.add(edit self, flow: Flow, walk: [Square]) {
+  claim every fact: Fact {
+    @says(fact) == ((old self).says(fact) or shows(flow, walk, fact))
+  }
+
   for index, square in walk {
+    invariant every fact: Fact {
+      @says(fact)
+        == ((old self).says(fact) or (any done in 0..index { shows_at(flow, walk, done, fact) }))
+    }
+
     @squares.get_or_insert(square, Set()).add(flow)
     if index > 0 {
       @steps.get_or_insert(edge(walk[index - 1], square), Set()).add(flow)
