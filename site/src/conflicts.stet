@@ -1,7 +1,8 @@
 // The places where different kinds of traffic meet. Two routes of the same kind never conflict.
 import ./grid { Edge, Square }
+import ./routes { Leg, Routes }
 import ./stretch { Stretch }
-import ./traffic { Flow, Traffic }
+import ./traffic { Fact, Flow, Traffic, passes, shows, takes }
 
 // Routes that walk together share a stretch, and those that meet on just one square cross.
 pub type Conflict = shared(Stretch) | crossing(Square)
@@ -40,7 +41,7 @@ pub fn Conflicts.all(self) -> List<Conflict> {
     + @crossings.map(square => Conflict.crossing(square))
 }
 
-pub fn find_conflicts(traffic: Traffic) -> Conflicts {
+fn find_conflicts(traffic: Traffic) -> Conflicts {
   // The stretches are made of just the steps that two kinds of traffic take, each counted once.
   claim is_permutation(
     result.stretches.flat_map(stretch => stretch.steps),
@@ -55,12 +56,102 @@ pub fn find_conflicts(traffic: Traffic) -> Conflicts {
       == (traffic.is_meeting(square) and not result.stretches.any(stretch => stretch.has(square)))
   }
 
+  claim result.crossings.all_distinct(square => square)
+
   stretches =
     stretch.stretches_of(traffic.steps.keys().filter(step => traffic.steps[step].size > 1))
   crossings = traffic.squares.keys().filter(
     square => traffic.is_meeting(square) and not stretches.any(stretch => stretch.has(square))
   )
   Conflicts { stretches, crossings }
+}
+
+// The rule in terms of the routes alone, so that it doesn't depend on how they were tallied.
+pub spec fn are_conflicts_of(routes: Routes, conflicts: Conflicts) -> Bool {
+  steps = conflicts.stretches.flat_map(stretch => stretch.steps)
+
+  // The stretches are made of the shared steps, each counted once, and no two of them join up.
+  (every step: Edge { steps.has(step) == is_shared(routes, step) })
+    and steps.all_distinct(step => step)
+    and stretch.are_separate(conflicts.stretches)
+    // Any other square where routes meet is one crossing.
+    and (every square: Square {
+      conflicts.crossings.has(square)
+        == (is_met(routes, square) and not steps.any(step => step.has(square)))
+    })
+    and conflicts.crossings.all_distinct(square => square)
+}
+
+spec fn is_shared(routes: Routes, step: Edge) -> Bool {
+  any a: Leg, b: Leg {
+    are_unlike(routes, a, b) and takes(a.squares, step) and takes(b.squares, step)
+  }
+}
+
+// It's only a handover, and not a meeting, if all who come there are trays that stop or start.
+spec fn is_met(routes: Routes, square: Square) -> Bool {
+  any a: Leg, b: Leg {
+    are_unlike(routes, a, b)
+      and a.squares.has(square)
+      and b.squares.has(square)
+      and (a.flow == :visitors or passes(a.squares, square))
+  }
+}
+
+spec fn are_unlike(routes: Routes, a: Leg, b: Leg) -> Bool {
+  routes.has(a) and routes.has(b) and a.flow != b.flow
+}
+
+pub fn conflicts_of(routes: Routes) -> Conflicts {
+  proved require routes.is_tallied()
+  claim are_conflicts_of(routes, result)
+
+  prove every step: Edge {
+    is_shared(routes, step)
+      == (routes.traffic.steps.has(step) and routes.traffic.steps[step].size > 1)
+  } by {
+    tally_shows_sharing(routes, step)
+  }
+
+  prove every square: Square { is_met(routes, square) == routes.traffic.is_meeting(square) } by {
+    tally_shows_meetings(routes, square)
+  }
+
+  find_conflicts(routes.traffic)
+}
+
+proof fn tally_shows_sharing(routes: Routes, step: Edge) {
+  require routes.is_tallied()
+  claim is_shared(routes, step)
+    == (routes.traffic.steps.has(step) and routes.traffic.steps[step].size > 1)
+
+  legs_show(routes, :takes(:used, step))
+  legs_show(routes, :takes(:clean, step))
+  legs_show(routes, :takes(:visitors, step))
+}
+
+proof fn tally_shows_meetings(routes: Routes, square: Square) {
+  require routes.is_tallied()
+  claim is_met(routes, square) == routes.traffic.is_meeting(square)
+
+  legs_show(routes, :is_on(:used, square))
+  legs_show(routes, :is_on(:clean, square))
+  legs_show(routes, :is_on(:visitors, square))
+  legs_show(routes, :is_passed(square))
+}
+
+proof fn legs_show(routes: Routes, fact: Fact) {
+  require routes.is_tallied()
+  claim routes.traffic.says(fact)
+    == (any leg: Leg { routes.has(leg) and shows(leg.flow, leg.squares, fact) })
+
+  prove every route in routes.visits {
+    every leg in route.legs { routes.has(leg) }
+  }
+
+  prove every route in routes.trays {
+    every leg in route.legs { routes.has(leg) }
+  }
 }
 
 // Two kinds of traffic that meet, and how many steps they take together, which is 0 if they only

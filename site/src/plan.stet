@@ -134,8 +134,19 @@ pub fn Plan.needs_water(self, kind: Kind) -> Bool {
   kind == :wash or (kind == :sterilize and @is_sterilizer_plumbed)
 }
 
+// Claims use this in place of `needs_water`, so that a slip there would break them.
+pub spec fn Plan.must_have_water(self, kind: Kind) -> Bool {
+  kind == :wash or (kind == :sterilize and @is_sterilizer_plumbed)
+}
+
+pub spec fn Plan.lacks_water(self, piece: Piece) -> Bool {
+  @must_have_water(piece.kind) and not @plumbing.has(piece.corner)
+}
+
 // The stations that need water and don't stand on plumbing.
 pub fn Plan.dry_stations(self) -> List<Piece> {
+  claim result == @pieces.filter(piece => @lacks_water(piece))
+
   @pieces.filter(piece => @needs_water(piece.kind) and not @plumbing.has(piece.corner))
 }
 

@@ -29,6 +29,10 @@ pub data Routes {
 
 pub fn Routes.legs(self) -> List<Leg> { (@visits + @trays).flat_map(route => copy route.legs) }
 
+pub spec fn Routes.has(self, leg: Leg) -> Bool {
+  (any route in @visits { route.legs.has(leg) }) or (any route in @trays { route.legs.has(leg) })
+}
+
 // Visitors are routed first, since they pay no attention to where the trays go. Each route avoids
 // those before it, so the order of the chairs matters, and `survey` passes a sorted plan.
 pub fn trace_routes(plan: Plan) -> Routes {

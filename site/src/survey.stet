@@ -1,19 +1,29 @@
 // All that the page has to say about one layout.
-import ./conflicts { Conflicts, find_conflicts }
-import ./double_back { DoubleBack, find_double_backs }
+import ./conflicts { Conflicts, are_conflicts_of, conflicts_of }
+import ./double_back { DoubleBack, are_double_backs, find_double_backs }
 import ./plan { Plan, is_same_floor, same_floor_sorts_alike }
-import ./routes { Routes, trace_routes }
+import ./routes { Routes, are_routes_of, trace_routes }
 
-pub data Survey {
+pub type Survey {
   // The plan as it was drawn, whose order gives the chairs their numbers.
-  plan: Plan,
+  pub readonly plan: Plan,
   // The same floor, for anything else that goes by the order of its parts.
-  sorted: Plan,
-  routes: Routes,
-  conflicts: Conflicts,
-  double_backs: List<DoubleBack>,
-  score: Score,
+  pub readonly sorted: Plan,
+  pub readonly routes: Routes,
+  pub readonly conflicts: Conflicts,
+  pub readonly double_backs: List<DoubleBack>,
+  pub readonly score: Score,
 }
+  // These are on the type, so they hold of any survey that the page shows, whatever made it.
+  claim is_same_floor(@sorted, @plan)
+  claim are_routes_of(@sorted, @routes)
+  claim are_conflicts_of(@routes, @conflicts)
+  claim are_double_backs(@sorted, @double_backs)
+  claim @score.conflicts == @conflicts.stretches.size + @conflicts.crossings.size
+  claim @score.shared == @conflicts.stretches.sum(stretch => stretch.steps.size)
+  claim @score.doubled_back == @double_backs.sum(turn => turn.steps)
+  claim @score.carried == @routes.trays.sum(route => route.legs.sum(leg => leg.squares.size - 1))
+  claim @score.dry_stations == @sorted.pieces.count(piece => @sorted.lacks_water(piece))
 
 // The lengths are in steps. `carried` is one circuit for each chair's tray.
 pub data Score {
@@ -29,7 +39,7 @@ pub fn survey(plan: Plan) -> Survey {
 
   sorted = plan.sorted()
   routes = trace_routes(sorted)
-  conflicts = find_conflicts(routes.traffic)
+  conflicts = conflicts_of(routes)
   double_backs = find_double_backs(sorted)
   score = Score {
     dry_stations: sorted.dry_stations().size,

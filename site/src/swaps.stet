@@ -100,7 +100,7 @@ spec fn is_allowed(plan: Plan, swap: Swap) -> Bool {
 spec fn rules_out(plan: Plan, swap: Swap, reason: SwapRefusal) -> Bool {
   match reason {
     :missing(kind) => partner(swap, kind) is not none and plan.lacks(kind)
-    :would_be_dry(kind) => is_wet(plan, kind)
+    :would_be_dry(kind) => plan.must_have_water(kind)
       and (any place in plan.pieces {
         place.kind == partner(swap, kind) and not plan.plumbing.has(place.corner)
       })
@@ -109,13 +109,8 @@ spec fn rules_out(plan: Plan, swap: Swap, reason: SwapRefusal) -> Bool {
 
 spec fn keeps_water(before: Plan, after: Plan) -> Bool {
   every piece in after.pieces {
-    if is_wet(before, piece.kind) {
+    if before.must_have_water(piece.kind) {
       before.pieces.has(piece) or before.plumbing.has(piece.corner)
     }
   }
-}
-
-// This names the stations itself, so that a slip in `needs_water` would break the claims.
-spec fn is_wet(plan: Plan, kind: Kind) -> Bool {
-  kind == :wash or (kind == :sterilize and plan.is_sterilizer_plumbed)
 }

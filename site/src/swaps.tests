@@ -24,6 +24,12 @@ test "the swap that straightens the counter comes first" {
   expect trials.suggestions[0].survey.plan.find(:pack)?.corner == square(6, 0)
 }
 
+// Everything but the order that the plan was drawn in.
+fn expect_alike(a: Survey, b: Survey) {
+  expect a.sorted == b.sorted and a.routes == b.routes and a.conflicts == b.conflicts
+  expect a.double_backs == b.double_backs and a.score == b.score
+}
+
 fn five_chairs(counter: Str) -> Plan {
   sketch([counter, "..........", "C.C.C.C.C.", "..........", "..........", ".........E"])
 }
@@ -38,8 +44,8 @@ test "with five chairs, each suggestion is the survey of the counter that it nam
   for (name, counter) in counters {
     (found, expected) =
       (trials.suggestions[try names(trials).find(name)].survey, survey(five_chairs(counter)))
-    expect found.sorted == expected.sorted and found.routes == expected.routes
-    expect found.score == expected.score and found.routes.trays.size == 5
+    expect_alike(found, expected)
+    expect found.routes.trays.size == 5
   }
 }
 
@@ -94,7 +100,7 @@ test "the same floor gets the same swaps, however it was drawn" (seed: u32, orde
   expect names(first) == names(second) and first.ruled_out == second.ruled_out
   for index, tried in first.suggestions {
     other = second.suggestions[index].survey
-    expect Survey { ..tried.survey, plan: other.plan } == other
+    expect_alike(tried.survey, other)
   }
 }
 

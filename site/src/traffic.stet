@@ -30,18 +30,19 @@ pub spec fn Traffic.says(self, fact: Fact) -> Bool {
 
 // Whether one walk makes the fact true.
 pub spec fn shows(walker: Flow, walk: [Square], fact: Fact) -> Bool {
-  any index in 0..walk.size { shows_at(walker, walk, index, fact) }
+  match fact {
+    :takes(flow, step) => flow == walker and takes(walk, step)
+    :is_on(flow, square) => flow == walker and walk.has(square)
+    :is_passed(square) => passes(walk, square)
+  }
 }
 
-spec fn shows_at(walker: Flow, walk: [Square], index: Int, fact: Fact) -> Bool {
-  require 0 <= index < walk.size
+pub spec fn takes(walk: [Square], step: Edge) -> Bool {
+  any i in 1..walk.size { step == edge(walk[i - 1], walk[i]) }
+}
 
-  match fact {
-    :takes(flow, step) =>
-      flow == walker and index > 0 and step == edge(walk[index - 1], walk[index])
-    :is_on(flow, square) => flow == walker and square == walk[index]
-    :is_passed(square) => 0 < index < walk.size - 1 and square == walk[index]
-  }
+pub spec fn passes(walk: [Square], square: Square) -> Bool {
+  any i in 1..walk.size - 1 { walk[i] == square }
 }
 
 pub fn Traffic.add(edit self, flow: Flow, walk: [Square]) {
@@ -50,9 +51,10 @@ pub fn Traffic.add(edit self, flow: Flow, walk: [Square]) {
   }
 
   for index, square in walk {
+    // A square is known to be passed one step before the walk goes on from it.
     invariant every fact: Fact {
-      @says(fact)
-        == ((old self).says(fact) or (any done in 0..index { shows_at(flow, walk, done, fact) }))
+      done = if fact is :is_passed(_) { min(index + 1, walk.size) } else { index }
+      @says(fact) == ((old self).says(fact) or shows(flow, walk[..done], fact))
     }
 
     @squares.get_or_insert(square, Set()).add(flow)
