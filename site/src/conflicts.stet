@@ -36,6 +36,12 @@ pub fn Conflicts.shared_steps(self) -> Int { @stretches.sum(stretch => stretch.s
 
 // The longest comes first.
 pub fn Conflicts.all(self) -> List<Conflict> {
+  claim is_permutation(
+    result,
+    @stretches.map(stretch => Conflict.shared(stretch))
+      + @crossings.map(square => Conflict.crossing(square)),
+  )
+
   longest_first = @stretches.sorted_by(stretch => -stretch.steps.size)
   longest_first.map(stretch => Conflict.shared(stretch))
     + @crossings.map(square => Conflict.crossing(square))

@@ -63,4 +63,5 @@ pub fn meters(squares: Int) -> Text {
 }
 
 expect meters(0) == "0.0 m" and meters(1) == "0.6 m" and meters(17) == "10.2 m"
+expect every squares in 0..2000 { meters(squares) == "{(F64(squares) * 0.6).to_fixed(1)} m" }
 expect edge(square(2, 3), square(2, 2)) == edge(square(2, 2), square(2, 3))

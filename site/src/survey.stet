@@ -1,6 +1,7 @@
 // All that the page has to say about one layout.
 import ./conflicts { Conflicts, are_conflicts_of, conflicts_of }
 import ./double_back { DoubleBack, are_double_backs, find_double_backs }
+import ./piece { Kind, Piece }
 import ./plan { Plan, is_same_floor, same_floor_sorts_alike }
 import ./routes { Routes, are_routes_of, trace_routes }
 
@@ -62,6 +63,40 @@ pub proof fn same_floor_same_survey(a: Plan, b: Plan) {
   same_floor_sorts_alike(a, b)
 }
 
+// There are chairs, each has both of its routes, and no station is without the water that it needs.
+pub spec fn is_working(survey: Survey) -> Bool {
+  not survey.plan.lacks(:chair)
+    and (every piece in survey.plan.pieces {
+      not survey.plan.lacks_water(piece)
+        and (if piece.kind == :chair {
+          (any route in survey.routes.trays { route.chair == piece })
+            and (any route in survey.routes.visits { route.chair == piece })
+        })
+    })
+}
+
+pub proof fn works_unless_stopped(survey: Survey) {
+  require every kind: Kind {
+    if kind is :chair | :entrance | :wash | :pack | :sterilize | :store {
+      not survey.plan.lacks(kind)
+    }
+  }
+
+  require every problem in survey.routes.problems { problem is :missing(_) }
+  require every piece in survey.sorted.pieces { not survey.sorted.lacks_water(piece) }
+  claim is_working(survey)
+
+  prove every piece: Piece {
+    survey.sorted.pieces.has(piece) == survey.plan.pieces.has(piece)
+  }
+
+  prove every kind: Kind { survey.sorted.lacks(kind) == survey.plan.lacks(kind) }
+  prove every chair in survey.sorted.chairs() {
+    (any route in survey.routes.trays { route.chair == chair })
+      and (any route in survey.routes.visits { route.chair == chair })
+  }
+}
+
 // Lower is better. Length comes before the number of conflicts, since joining two stretches into
 // one longer one lowers that number without helping anyone.
 pub fn Score.rank(self) -> (Int, Int, Int, Int) {
@@ -75,5 +110,25 @@ pub table Verdict | label: Str {
 }
 
 pub fn Score.compared_with(self, other: Score) -> Verdict {
+  // `beats` spells the order out, so that a slip in `rank` would break this.
+  claim (result == :better) == beats(self, other) and (result == :worse) == beats(other, self)
+
+  // No saving of floor makes up for a station without water, and worse all round is never better.
+  claim if result == :better {
+    @dry_stations <= other.dry_stations
+      and (@dry_stations < other.dry_stations
+        or @conflicts < other.conflicts
+        or @shared < other.shared
+        or @doubled_back < other.doubled_back
+        or @carried < other.carried)
+  }
+
   if @rank() < other.rank() { :better } else if @rank() == other.rank() { :same } else { :worse }
+}
+
+spec fn beats(a: Score, b: Score) -> Bool {
+  if a.dry_stations != b.dry_stations { return a.dry_stations < b.dry_stations }
+  extra_length = a.shared + a.doubled_back - b.shared - b.doubled_back
+  if extra_length != 0 { return extra_length < 0 }
+  if a.conflicts != b.conflicts { a.conflicts < b.conflicts } else { a.carried < b.carried }
 }

@@ -5,7 +5,7 @@ import ./grid { Square, meters }
 import ./piece { Piece }
 import ./plan { Plan, Refusal, SwapRefusal }
 import ./routes { Problem }
-import ./survey { Survey }
+import ./survey { Survey, is_working, works_unless_stopped }
 import ./swaps { Swap }
 
 // A short name, such as "Chair 2" or "Wash".
@@ -35,8 +35,19 @@ pub data Finding {
 }
 
 pub fn findings_of(survey: Survey) -> List<Finding> {
+  // Each stretch, crossing and turn has one entry, which gives its whole length.
+  claim result.map(finding => finding.subject)
+    == survey.conflicts.all().map(conflict => Subject.conflict(conflict))
+      + survey.double_backs.map(turn => Subject.double_back(turn))
+  claim every finding in result { gives_its_length(finding) }
+
   var findings = List<Finding>()
-  for conflict in survey.conflicts.all() {
+  conflicts = survey.conflicts.all()
+  spec listed = conflicts.map(conflict => Subject.conflict(conflict))
+  for at, conflict in conflicts {
+    invariant findings.map(finding => finding.subject) == listed[..at]
+    invariant every finding in findings { gives_its_length(finding) }
+
     place = nearest_landmark(survey, conflict.middle())
     steps = conflict.steps().size
     findings.push(Finding {
@@ -52,7 +63,11 @@ pub fn findings_of(survey: Survey) -> List<Finding> {
     })
   }
 
-  for turn in survey.double_backs {
+  for at, turn in survey.double_backs {
+    invariant findings.map(finding => finding.subject)
+      == listed + survey.double_backs[..at].map(done => Subject.double_back(done))
+    invariant every finding in findings { gives_its_length(finding) }
+
     (before, station, after) =
       (turn.before.kind.label, turn.station.kind.label, turn.after.kind.label)
     findings.push(Finding {
@@ -65,6 +80,14 @@ pub fn findings_of(survey: Survey) -> List<Finding> {
   }
 
   findings
+}
+
+spec fn gives_its_length(finding: Finding) -> Bool {
+  match finding.subject {
+    :conflict(:shared(stretch)) => finding.length == meters(stretch.steps.size)
+    :conflict(:crossing(_)) => finding.length is none
+    :double_back(turn) => turn.steps > 0 and finding.length == meters(turn.steps)
+  }
 }
 
 fn describe_meeting(meeting: Meeting) -> Text {
@@ -85,6 +108,9 @@ fn nearest_landmark(survey: Survey, square: Square) -> Text {
 
 // What has to be put right before the figures tell the whole story.
 pub fn warnings_of(survey: Survey) -> List<Text> {
+  // A floor with no routes has no conflicts, and mustn't pass for a good one.
+  claim if result.is_empty() { is_working(survey) }
+
   plan = survey.plan
   var warnings = List<Text>()
   if plan.chairs().is_empty() { warnings.push("Place a chair. Every route serves one.") }
@@ -93,15 +119,22 @@ pub fn warnings_of(survey: Survey) -> List<Text> {
   missing = needed.filter(kind => plan.find(kind) is none).map(kind => kind.label)
   if not missing.is_empty() { warnings.push("Still to place: {missing.join(", ")}.") }
 
-  for problem in survey.routes.problems {
-    if describe_problem(plan, problem) is some(sentence) { warnings.push(sentence) }
+  problems = survey.routes.problems.keys().filter_map(problem => describe_problem(plan, problem))
+  dry = survey.sorted.dry_stations()
+    .map(station => "The {station.kind.noun} needs water, but isn't on plumbing.")
+  proof if warnings.is_empty() and problems.is_empty() and dry.is_empty() {
+    prove plan.pieces.has(plan.chairs()[0])
+    prove every kind in needed { plan.find(kind) is not none }
+    prove needed == [:wash, :pack, :sterilize, :store, :entrance]
+    prove not plan.lacks(needed[0])
+      and not plan.lacks(needed[1])
+      and not plan.lacks(needed[2])
+      and not plan.lacks(needed[3])
+      and not plan.lacks(needed[4])
+    works_unless_stopped(survey)
   }
 
-  for station in survey.sorted.dry_stations() {
-    warnings.push("The {station.kind.noun} needs water, but isn't on plumbing.")
-  }
-
-  warnings
+  warnings + problems + dry
 }
 
 // Missing pieces are left out here, since they're listed together.
