@@ -2,7 +2,7 @@
 import json { Json }
 import ./floor { Floor }
 import ./grid { Edge, Square, square }
-import ./piece { Kind, Piece }
+import ./piece { Kind, Piece, Spot }
 
 pub const least_columns = 6
 pub const most_columns = 30
@@ -18,6 +18,19 @@ pub Room is Json
 pub fn Room.has(self, square: Square) -> Bool { 0 <= square.x < @columns and 0 <= square.y < @rows }
 
 pub fn Room.holds(self, piece: Piece) -> Bool {
+  claim result == (every place: Square {
+    if piece.covers(place) { @has(place) }
+  })
+
+  proof if @has(piece.corner) {
+    far = Square { x: piece.corner.x + piece.columns() - 1, y: piece.corner.y + piece.rows() - 1 }
+    prove piece.covers(far)
+    prove if not @has(far) {
+      any place: Square { piece.covers(place) and not @has(place) }
+    }
+  }
+
+  prove piece.covers(piece.corner)
   0 <= piece.corner.x <= @columns - piece.columns() and 0 <= piece.corner.y <= @rows - piece.rows()
 }
 
@@ -53,6 +66,11 @@ pub type Plan {
 pub Plan is Json
 
 fn can_coexist(a: Piece, b: Piece) -> Bool {
+  claim if a.kind == b.kind
+      and a.kind is :wash | :pack | :sterilize | :store | :reception | :entrance {
+    not result
+  }
+
   not a.overlaps(b) and not (a.kind == b.kind and a.kind.is_unique)
 }
 
@@ -174,9 +192,43 @@ spec fn Plan.is_open(self, place: Square) -> Bool {
     and (every piece in @pieces { piece.kind == :entrance or not piece.covers(place) })
 }
 
+// The routes and their claims both go by `can_step`, so this says what it means on a plan.
+pub proof fn a_step_goes_through_nothing(plan: Plan, from: Square, to: Square) {
+  claim plan.floor().can_step(from, to)
+    == ((to.x - from.x, to.y - from.y) is (0, -1) | (1, 0) | (0, 1) | (-1, 0)
+      and plan.is_open(from)
+      and plan.is_open(to)
+      and not plan.is_partitioned(from, to))
+}
+
+// The same goes for `is_free`.
+pub proof fn nobody_reaches_over_a_partition(plan: Plan, spot: Spot) {
+  require spot.stand.is_beside(spot.reach)
+  claim spot.is_free(plan.floor())
+    == (plan.is_open(spot.stand) and not plan.is_partitioned(spot.stand, spot.reach))
+}
+
+spec fn Plan.is_partitioned(self, a: Square, b: Square) -> Bool {
+  @partitions.has(Edge { first: a, second: b }) or @partitions.has(Edge { first: b, second: a })
+}
+
 // Puts a piece on the floor, either as a new one or in place of the one at `replacing`.
 pub fn Plan.put(edit self, piece: Piece, replacing: Size? = none) {
   claim if fails { identical(self, old self) }
+  claim identical(self, Plan { ..old self, pieces: @pieces })
+  claim if succeeds {
+    if replacing is some(index) {
+      @pieces == (old @pieces)[..index] + [piece] + (old @pieces)[index + 1..]
+    } else {
+      @pieces == old @pieces + [piece]
+    }
+  }
+
+  // It's only refused if it doesn't fit.
+  claim fails
+    == (not @room.holds(piece)
+      or (any index, other in old @pieces { index != replacing and not can_coexist(piece, other) })
+      or (any partition in @partitions { piece.is_cut_by(partition) }))
 
   if not @room.holds(piece) { fail Refusal.off_the_floor }
   for index, other in @pieces {

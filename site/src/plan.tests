@@ -55,3 +55,43 @@ test "a saved plan reads back, unless its pieces overlap" {
   doubled = saved.replace(json.encode(chair), "{json.encode(chair)},{json.encode(chair)}")
   expect json.try_decode<Plan>(doubled) is none
 }
+
+// A file for a room of 8 by 4 squares, with a chair at (1, 0) and a washing station at (7, 0).
+fn file_with(
+  piece: Piece? = none,
+  partitions: List<Edge> = [],
+  plumbing: List<Square> = [],
+) -> Text {
+  var pieces: List<Piece> = [chair, Piece { kind: :wash, corner: square(7, 0) }]
+  if piece is some(extra) { pieces.push(extra) }
+  [
+    `{"room":{"columns":8,"rows":4}`,
+    `"pieces":` + json.encode(pieces),
+    `"partitions":` + json.encode(partitions),
+    `"plumbing":` + json.encode(plumbing),
+    `"is_sterilizer_plumbed":false}`,
+  ].join(",")
+}
+
+test "a file is refused if it breaks any of a plan's rules" {
+  (left, right) = (square(4, 1), square(5, 1))
+  good = file_with(
+    piece: Piece { kind: :bench, corner: square(6, 3) },
+    partitions: [edge(left, right)],
+    plumbing: [square(7, 3)],
+  )
+  expect json.try_decode<Plan>(good)?.pieces.size == 3
+
+  bad = each(
+    file_with(piece: Piece { kind: :bench, corner: square(7, 3) }),
+    file_with(piece: Piece { kind: :bench, corner: square(0, 2) }),
+    file_with(piece: Piece { kind: :wash, corner: square(6, 0) }),
+    file_with(partitions: [edge(square(1, 1), square(2, 1))]),
+    file_with(partitions: [edge(square(7, 1), square(8, 1))]),
+    file_with(partitions: [edge(left, square(6, 1))]),
+    file_with(partitions: [Edge { first: right, second: left }]),
+    file_with(plumbing: [square(8, 3)]),
+    good.replace(`"columns":8`, `"columns":31`),
+  )
+  expect json.try_decode<Plan>(bad) is none
+}
