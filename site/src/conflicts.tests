@@ -1,6 +1,6 @@
 import ./grid { edge, square }
 import ./routes { Leg, trace_routes }
-import ./sketch { path, random_plan }
+import ./sketch { crowded_plan, path, random_plan }
 
 fn traffic_of(walks: [(Flow, List<Square>)]) -> Traffic {
   var traffic = Traffic()
@@ -93,4 +93,43 @@ fn model_lengths(legs: [Leg]) -> List<Int> {
 test "the conflicts of a whole plan are those of the slow model" (seed: u32) {
   routes = trace_routes(random_plan(seed))
   expect lengths(routes.traffic) == model_lengths(routes.legs())
+}
+
+// How far a pair goes together within one conflict, or none if it doesn't meet there.
+fn model_meeting(legs: [Leg], conflict: Conflict, first: Flow, second: Flow) -> Meeting? {
+  steps = conflict.steps().count(
+    step => [first, second].all(
+      flow => legs.any(
+        leg => leg.flow == flow
+          and leg.squares.find(step.first) is some(i)
+          and leg.squares.find(step.second) is some(j)
+          and (i - j).abs() == 1
+      )
+    )
+  )
+  is_met = conflict.squares().any(place => {
+    here = legs.filter(leg => leg.squares.has(place))
+    is_handover = here.all(
+      leg => leg.flow != :visitors and (leg.squares.first() == place or leg.squares.last() == place)
+    )
+    not is_handover and [first, second].all(flow => here.any(leg => leg.flow == flow))
+  })
+
+  if steps > 0 or is_met { Meeting { first, second, steps } } else { none }
+}
+
+test "on a crowded floor, the conflicts and who meets in each are those of the slow model" (
+  seed: u32,
+) {
+  routes = trace_routes(crowded_plan(seed))
+  legs = routes.legs()
+  expect lengths(routes.traffic) == model_lengths(legs)
+  for conflict in find_conflicts(routes.traffic).all() {
+    expected = [
+      model_meeting(legs, conflict, :used, :clean),
+      model_meeting(legs, conflict, :used, :visitors),
+      model_meeting(legs, conflict, :clean, :visitors),
+    ].filter_map(meeting => meeting)
+    expect not expected.is_empty() and conflict.meetings(routes.traffic) == expected
+  }
 }

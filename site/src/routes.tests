@@ -1,5 +1,5 @@
 import ./grid { edge, square }
-import ./sketch { path, random_plan, sketch }
+import ./sketch { crowded_plan, path, random_plan, sketch }
 
 fn small_office() -> Plan {
   sketch([
@@ -129,4 +129,10 @@ test "the random plans have both routes that can be walked and routes that can't
     .filled_by(100, seed => trace_routes(random_plan(u32(seed))))
     .count(routes => routes.trays.size > 0)
   expect 20 <= walkable <= 90
+}
+
+test "most crowded plans have more than three tray routes, and some have a problem" {
+  traced = List.filled_by(40, seed => trace_routes(crowded_plan(u32(seed))))
+  expect traced.count(routes => routes.trays.size > 3) >= 25
+  expect traced.count(routes => not routes.problems.is_empty()) >= 3
 }

@@ -63,6 +63,38 @@ pub fn random_plan(seed: u32) -> Plan {
   plan
 }
 
+// A floor with four to eight chairs, and partitions that are several squares long. A piece is only
+// put where its trays can be handed over, so that most of the routes can be walked.
+pub fn crowded_plan(seed: u32) -> Plan {
+  var dice = random.new(seed)
+  var plan = Plan(Room { columns: 14 + dice.below(5), rows: 8 + dice.below(3) })
+  kinds: List<Kind> = [:wash, :pack, :sterilize, :store, :entrance, :reception, :cabinet, :bench]
+  for kind in kinds + List.filled(4 + dice.below(5), Kind.chair) {
+    for _ in 0..100 {
+      corner = square(dice.below(plan.room.columns), dice.below(plan.room.rows))
+      piece = Piece { kind, corner, facing: Direction.all[dice.below(4)] }
+      stand = piece.tray_spot().stand
+      if not plan.room.has(stand) or plan.index_at(stand) is not none { continue }
+      if plan.pieces.any(other => piece.covers(other.tray_spot().stand)) { continue }
+      plan.put(piece) catch _ { continue }
+      if kind.is_station() and dice.below(4) > 0 { plan.add_plumbing(corner) }
+      break
+    }
+  }
+
+  for _ in 0..dice.below(5) {
+    var at = square(dice.below(plan.room.columns), dice.below(plan.room.rows))
+    along = Direction.all[dice.below(4)]
+    for _ in 0..2 + dice.below(4) {
+      plan.add_partition(edge(at, at.toward(along.clockwise())))
+      at = at.toward(along)
+    }
+  }
+
+  plan.set_sterilizer_plumbed(dice.below(2) == 0)
+  plan
+}
+
 // The same floor, with its pieces, partitions and plumbing drawn in a random order.
 pub fn redrawn(plan: Plan, seed: u32) -> Plan {
   var dice = random.new(seed)
