@@ -1,5 +1,14 @@
-// Steps that the page tests share. They work on a floor of 20 by 8 squares.
-import test_tabs { BrowserTab, css }
+// Steps that the page tests share. Those that point work on a floor of 20 by 8 squares.
+import json
+import test_tabs { BrowserTab, css, open_blank_tab }
+import ./plan { Plan }
+
+pub fn open_plan(plan: Plan, browser: Str = "tab") -> BrowserTab {
+  tab = open_blank_tab(browser: browser)
+  tab.store(:local, "instrument-routes", json.encode(plan))
+  tab.visit("/")
+  tab
+}
 
 pub fn point(tab: BrowserTab, x: F64, y: F64) {
   box = tab.bounding_box(css("#surface"))

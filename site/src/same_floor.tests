@@ -1,7 +1,7 @@
 // The same floor gets the same answers, whatever order it was drawn in.
 import json
-import test_tabs { BrowserTab, css, open_blank_tab, open_tab }
-import ./acting { drag, press_at, totals }
+import test_tabs { BrowserTab, css, open_tab }
+import ./acting { drag, open_plan, press_at, totals }
 import ./examples { Example }
 import ./grid { edge, square }
 import ./piece { Kind, Piece }
@@ -10,13 +10,6 @@ import ./sketch { random_plan, redrawn, unnumbered }
 import ./survey { survey }
 
 with test_tabs
-
-fn open_plan(plan: Plan, browser: Str = "tab") -> BrowserTab {
-  tab = open_blank_tab(browser: browser)
-  tab.store(:local, "instrument-routes", json.encode(plan))
-  tab.visit("/")
-  tab
-}
 
 // Places pieces in this order, facing south. Columns and rows count from 1, as they do on the page.
 fn floor_of(pieces: [(Kind, Int, Int)], wet_columns: [Int]) -> Plan {
