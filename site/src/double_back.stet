@@ -100,7 +100,6 @@ pub proof fn longer_just_when_out_of_the_way(
   })
 
   prove floor.is_walk(there + onward[1..], from, to)
-  prove (there + onward[1..])[there.size - 1] == through
   prove every squares: List<Square> {
     every i in 0..squares.size {
       if floor.is_walk(squares, from, to) and squares[i] == through {

@@ -253,10 +253,7 @@ proof fn no_walk_leads_out(distances: Distances, squares: [Square], from: Square
   require distances.floor.is_walk(squares, from, to) and distances.steps.has(from)
   claim distances.steps.has(to)
 
-  if squares.size > 1 {
-    prove distances.floor.can_step(squares[1], from)
-    no_walk_leads_out(distances, squares[1..], squares[1], to)
-  }
+  if squares.size > 1 { no_walk_leads_out(distances, squares[1..], squares[1], to) }
 }
 
 proof fn some_walk_is_as_short(distances: Distances, start: Square) {

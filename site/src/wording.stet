@@ -124,8 +124,6 @@ pub fn warnings_of(survey: Survey) -> List<Text> {
     .map(station => "The {station.kind.noun} needs water, but isn't on plumbing.")
   proof if warnings.is_empty() and problems.is_empty() and dry.is_empty() {
     prove plan.pieces.has(plan.chairs()[0])
-    prove every kind in needed { plan.find(kind) is not none }
-    prove needed == [:wash, :pack, :sterilize, :store, :entrance]
     prove not plan.lacks(needed[0])
       and not plan.lacks(needed[1])
       and not plan.lacks(needed[2])
