@@ -3,7 +3,8 @@ import ./conflicts { Conflicts, are_conflicts_of, conflicts_of }
 import ./double_back { DoubleBack, are_double_backs, find_double_backs }
 import ./piece { Kind, Piece }
 import ./plan { Plan, is_same_floor, same_floor_sorts_alike }
-import ./routes { Routes, are_routes_of, trace_routes }
+import ./route_rules { are_routes_of }
+import ./routes { Routes, trace_routes }
 
 pub type Survey {
   // The plan as it was drawn, whose order gives the chairs their numbers.
