@@ -123,7 +123,14 @@ pub fn conflicts_of(routes: Routes) -> Conflicts {
     tally_shows_meetings(routes, square)
   }
 
-  find_conflicts(routes.traffic)
+  found = find_conflicts(routes.traffic)
+  spec steps = found.stretches.flat_map(stretch => stretch.steps)
+  prove every step: Edge { steps.has(step) == is_shared(routes, step) }
+  prove every square: Square {
+    found.stretches.any(stretch => stretch.has(square)) == steps.any(step => step.has(square))
+  }
+
+  found
 }
 
 proof fn tally_shows_sharing(routes: Routes, step: Edge) {

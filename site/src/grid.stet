@@ -49,6 +49,9 @@ pub fn Square.is_beside(self, other: Square) -> Bool {
 
 // The edge is the same whichever way it's crossed.
 pub fn edge(a: Square, b: Square) -> Edge {
+  claim result == Edge { first: a, second: b } or result == Edge { first: b, second: a }
+  claim if a.is_beside(b) { result.first < result.second }
+
   if a.x < b.x or a.y < b.y { Edge { first: a, second: b } } else { Edge { first: b, second: a } }
 }
 

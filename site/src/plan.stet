@@ -66,6 +66,10 @@ pub type Plan {
 pub Plan is Json
 
 fn can_coexist(a: Piece, b: Piece) -> Bool {
+  claim every place: Square {
+    if a.covers(place) and b.covers(place) { not result }
+  }
+
   claim if a.kind == b.kind
       and a.kind is :wash | :pack | :sterilize | :store | :reception | :entrance {
     not result

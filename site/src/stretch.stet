@@ -9,7 +9,13 @@ pub type Stretch { pub readonly steps: List<Edge> }
     any earlier in 0..later { touch(@steps[earlier], @steps[later]) }
   }
 
-fn touch(a: Edge, b: Edge) -> Bool { a.has(b.first) or a.has(b.second) }
+fn touch(a: Edge, b: Edge) -> Bool {
+  // If this were always true, the whole floor would be one stretch and the other claims would hold.
+  claim result
+    == (a.first == b.first or a.first == b.second or a.second == b.first or a.second == b.second)
+
+  a.has(b.first) or a.has(b.second)
+}
 
 pub fn Stretch.has(self, square: Square) -> Bool { @steps.any(step => step.has(square)) }
 
