@@ -28,6 +28,14 @@ test "the example's conflicts are listed with their lengths, and add up to the t
     "Used trays and visitors share 1.8 m",
     "Clean trays and visitors share 1.8 m",
   ]
+
+  // The clean tray for chair 3 turns on the square where its visitor does, in column 15 and row 4.
+  expect tab.texts(css(".findings li:nth-child(n + 4) small")) == [
+    "Clean trays and visitors cross",
+    "Used trays and clean trays cross",
+    "Pack isn't on the way from Wash to Sterilize",
+    "Sterilize isn't on the way from Pack to Store",
+  ]
 }
 
 test "pointing at a finding lights its stretch of floor" {

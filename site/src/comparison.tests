@@ -1,5 +1,7 @@
 import test_tabs { css, open_tab }
-import ./acting { totals }
+import ./acting { open_plan, totals }
+import ./examples { Example }
+import ./grid { square }
 
 with test_tabs
 
@@ -65,4 +67,14 @@ test "a sterilizer that needs water rules out the swaps that would take it away"
     .has("Pack and Sterilize Ruled out: Sterilize would have no water")
   tab.click("Undo")
   expect not tab.is_checked("Sterilizer needs water") and tab.is_visible("Swap Pack and Sterilize")
+}
+
+test "a swap that brings the washing station to water shows one dry station fewer" {
+  var plan = Example.narrow_floor.plan()
+  plan.remove_plumbing(square(17, 0))
+  tab = open_plan(plan)
+  expect tab.texts(css(".verdict")) == ["Yes. The best is to swap Wash and Sterilize."]
+  expect tab.texts(css(".layout dl > :nth-child(5) dt")) == List.filled(3, "Stations without water")
+  expect tab.texts(css(".layout dl > :nth-child(5) .value")) == ["1", "0", "1"]
+  expect tab.texts(css(".layout:nth-child(2) dl > :nth-child(5) .change")) == ["−1"]
 }

@@ -6,6 +6,7 @@ import ./acting { open_plan, totals }
 import ./grid { edge, meters, square }
 import ./piece { Kind, Piece, stations }
 import ./plan { Plan, Room }
+import ./shapes
 import ./sketch { crowded_plan }
 import ./survey { Score, survey }
 
@@ -104,6 +105,21 @@ test "a crowded floor's advice is what making each swap by hand gives" {
   tab.click("Use the layout with {tried[1].name} swapped")
   expect totals(tab) == figures(tried[1].score)[..3]
   expect downloaded_plan(tab)?.sorted() == tried[1].plan.sorted()
+}
+
+test "each layout that's printed is drawn with its own routes and conflicts" {
+  set_time_limit(120s)
+  plan = a_crowded_plan()
+  (tab, tried) = (open_plan(plan), swaps_by_hand(plan))
+  for index, layout in [plan, tried[0].plan, tried[1].plan] {
+    (card, found) = (".layout:nth-child({index + 1})", survey(layout))
+    expect tab.count(css("{card} .lane")) == found.routes.legs().size
+    expect tab.count(css("{card} .band")) == found.score.conflicts + found.double_backs.size
+    for leg in found.routes.trays[0].legs {
+      line = shapes.lane_path(leg.flow, leg.squares)
+      expect tab.count(css("{card} .lane.{leg.flow.name} .line[d='{line}']")) > 0
+    }
+  }
 }
 
 // A proof says nothing about a call that panics, as a search that went too deep would.
