@@ -24,34 +24,55 @@ experimental, and it has only been tried in Chromium.
 
 ## The rules
 
-**Proved,** for every plan. A proof says nothing about a call that panics or never ends.
+**Proved,** for every plan. What's said of routes, conflicts and totals holds for each suggested
+layout too, since it's claimed of every `Survey`. (`survey.stet`)
 
-- Two plans with the same room, pieces, partitions, plumbing and sterilizer switch get the same
-  routes, conflicts, double-backs and totals, whatever order they were drawn in. (`survey.stet`,
-  `plan.stet`)
 - Every tray route leaves a chair, stops at Wash, Pack, Sterilize and Store in that order, and comes
-  back to the same chair. It's used up to the sterilizer, and clean after it. (`routes.stet`)
+  back to the same chair. It's used up to the sterilizer, and clean after it. (`route_rules.stet`)
+- Every visitor starts at the entrance, calls at the desk if there is one, and goes on from there to
+  the chair. At each, they stop on the free side that's nearest on foot. (`route_rules.stet`)
 - Each leg of any route is a shortest walk between its ends, and goes through no wall, partition or
-  furniture. (`floor.stet`, `plan.stet`, `routes.stet`)
-- Of the steps that were tallied, each one that two kinds of traffic take is in exactly one stretch.
-  A stretch is joined up, no two stretches share a square, and no square of one is counted again as
-  a crossing. (`stretch.stet`, `conflicts.stet`)
-- All six swaps are tried, and the suggestions are in order of their scores. In each, a station that
-  needs water either stays where it was or lands on plumbing. (`swaps.stet`, `plan.stet`)
+  furniture. Nobody reaches a piece over a partition. (`floor.stet`, `plan.stet`)
+- Each chair has one tray route and one visitor's route, unless that route can't be walked. Then a
+  reason is recorded, and the obstacle that it names is really there. (`route_rules.stet`)
+- Each step that two kinds of route take is in exactly one stretch, and no other step is. A stretch
+  is joined up, and no two stretches share a square. Any other square where two kinds meet is one
+  crossing, unless it's a handover. (`conflicts.stet`, `stretch.stet`)
+- Pack or Sterilize is reported as doubling back just when it's on no shortest walk between its
+  neighbors in the sequence, provided that all three can be reached. Its length is half of the extra
+  walk, round partitions and furniture. (`double_back.stet`)
+- The totals are those of these routes, conflicts and double-backs. The list of findings has each of
+  them once, and gives a stretch its whole length. (`survey.stet`, `wording.stet`)
+- There's always a warning if there's no chair, if a chair lacks a route, or if a station lacks its
+  water. (`wording.stet`)
+- Each of the six swaps is tried once. A suggestion is your plan with just those two stations
+  swapped, and in it a station that needs water either stays where it was or lands on plumbing. A
+  swap is ruled out only for that, or for a missing station, and the reason is true. The suggestions
+  are ranked as described below. (`swaps.stet`, `survey.stet`)
+- Two plans with the same room, pieces, partitions, plumbing and sterilizer switch get the same
+  routes, conflicts, double-backs and totals, whatever order they were drawn in. (`survey.stet`)
 - Pieces stay inside the walls and never overlap, no partition runs through one, and there's at most
-  one of each station. A saved plan or a file is checked for the same as it's read. (`plan.stet`)
+  one of each station, one desk and one entrance. (`plan.stet`)
+
+**Where the proofs stop.** They say nothing about a call that panics or never ends, or about what
+the page draws from these values. They take as given which squares a piece covers, which squares
+people use it from, and how a number of steps is written in meters.
+
+**Checked as it runs.** A saved plan or a file is refused unless it keeps the last of those rules.
 
 **Only tested.**
 
-- That a chair gets a tray route whenever one can be walked, and a reason when it can't.
-- Where people stand to use a piece, and where a visitor stops.
-- Tallying the routes into steps and squares, and what counts as a handover. The conflicts of random
-  plans are compared with a slow model.
-- Doubling back, the scores, and that a swap is ruled out only for water or a missing station.
+- What the proofs take as given. The squares around each piece that people use are written out for
+  all four ways that it can face.
+- That the page shows the proved values: the report, the drawings, the table, the sentence that
+  names the best swap, and the plan that **Use this** makes. These are read back for the first
+  example, and for four floors with up to eight chairs.
+- That nothing panics, on random floors and on a corridor that winds through the largest one.
+- Which of several equally short walks is taken, and which kinds of traffic a conflict's entry names
+  and how far each pair goes together. Both are compared with slow models on random floors.
 - That the same floor gets the same swaps in the same order, and the same letters, names, warnings
   and picture. Random floors are redrawn in random orders and compared.
-- Which of several equally short walks is taken, all editing, and everything that's drawn or
-  worded.
+- What each drag, key and button does to the plan, saving and undo, and all the wording.
 
 ## What the brief left open
 
@@ -78,7 +99,9 @@ experimental, and it has only been tried in Chromium.
 - A conflict is named after the nearest chair, station, desk or entrance. A tie goes to the one on
   the left, and then to the upper one.
 - The counter doubles back at a station that's on no shortest walk between its two neighbors in the
-  sequence.
+  sequence. The length is half of the extra walk, which is how far the tray is carried back.
+- A visitor stops on the free side of the desk that's nearest to the entrance, even if the other
+  side would make the whole way to the chair shorter.
 - Washing always needs water, and the sterilizer does if you say so. A station has water when its
   own square is marked. You may drag one off the plumbing yourself, and the page then warns you.
 - Swaps are ranked by stations without water, then shared floor plus doubling back, then the number
@@ -91,7 +114,7 @@ All of it is in `site/src`.
 | | |
 |-|-|
 | The plan | `grid`, `piece`, `plan`, `examples` |
-| Routes | `floor`, `lane`, `traffic`, `routes` |
+| Routes | `floor`, `lane`, `traffic`, `routes`, and `route_rules` for what's claimed of them |
 | What's found | `stretch`, `conflicts`, `double_back`, `survey`, `swaps`, `wording` |
 | Editing | `arrange` and `gesture` have the rules, and `office` and `editor` the state |
 | Drawing | `shapes`, `journey`, `furniture`, `drawing`, `playback` |
