@@ -97,3 +97,15 @@ test "worktops are laid one after another, until Escape" {
   press_at(tab, 9.5, 7.5)
   expect tab.count(css(".board .furniture.worktop")) == 4 + 2
 }
+
+test "a partition that's drawn past the desk comes away with the same drag" {
+  tab = open_tab("/")
+  before = tab.count(css(".board .partition"))
+  tab.click("Partition")
+
+  // The line is 8 squares long, and skips the middles of the cabinet and the desk.
+  drag(tab, (2.0, 0.1), (2.0, 7.9))
+  expect tab.count(css(".board .partition")) == before + 6
+  drag(tab, (2.0, 0.1), (2.0, 7.9))
+  expect tab.count(css(".board .partition")) == before
+}
