@@ -51,3 +51,22 @@ test "a gesture that's refused changes nothing, wherever the pointer is" (
   var plan = copy before
   _ = Gesture { task, from, to }.apply(edit plan) catch _ { expect plan == before }
 }
+
+// A point in the room, to the nearest quarter of a square.
+fn point_in(room: Room, quarters: (u8, u8)) -> Point {
+  Point {
+    x: F64(Int(quarters.0) % (4 * room.columns)) / 4.0,
+    y: F64(Int(quarters.1) % (4 * room.rows)) / 4.0,
+  }
+}
+
+test "whatever a drag draws, the same drag takes away" (seed: u32, from: (u8, u8), to: (u8, u8)) {
+  before = random_plan(seed)
+  for task in [Task.partition, Task.plumbing] {
+    stroke = Gesture { task, from: point_in(before.room, from), to: point_in(before.room, to) }
+    var plan = copy before
+    for _ in 0..2 { _ = stroke.apply(edit plan) }
+    expect plan.partitions.keys().all(line => before.partitions.has(line))
+    expect plan.plumbing.keys().all(place => before.plumbing.has(place))
+  }
+}
