@@ -101,7 +101,7 @@ fn Point.nearest_edge(self, room: Room) -> Edge {
 
 // Drawing over what's already there takes it away, so there's no need for an eraser.
 fn toggle_partitions(edit plan: Plan, edges: [Edge]) {
-  are_all_there = edges.all(line => plan.partitions.has(line))
+  are_all_there = edges.all(line => plan.partitions.has(line) or not plan.can_partition(line))
   for line in edges {
     if are_all_there { plan.remove_partition(line) } else { plan.add_partition(line) }
   }

@@ -261,11 +261,13 @@ pub fn Plan.exchange(edit self, first: Size, second: Size) {
 
 pub fn Plan.remove(edit self, index: Size) { _ = @pieces.remove(index) }
 
-// This does nothing on the outer wall, or through the middle of a piece.
+// A partition can't stand on the outer wall, or run through the middle of a piece.
+pub fn Plan.can_partition(self, line: Edge) -> Bool {
+  @room.has_edge(line) and not @pieces.any(piece => piece.is_cut_by(line))
+}
+
 pub fn Plan.add_partition(edit self, line: Edge) {
-  if @room.has_edge(line) and not @pieces.any(piece => piece.is_cut_by(line)) {
-    @partitions.add(line)
-  }
+  if @can_partition(line) { @partitions.add(line) }
 }
 
 pub fn Plan.remove_partition(edit self, line: Edge) { _ = @partitions.swap_remove(line) }
