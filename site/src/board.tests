@@ -1,5 +1,7 @@
+import json
 import test_tabs { css, open_tab }
 import ./acting { drag, hint, point, press_at, start_drag, totals }
+import ./examples { Example }
 
 with test_tabs
 
@@ -70,4 +72,12 @@ test "another tab's change shows here, and can't be undone from here" {
   tab.pointer_up()
   expect tab.texts(css(".board .chair-number")) == ["1", "2"] and tab.is_disabled("Undo")
   expect totals(tab) == totals(other)
+}
+
+test "a tab that slept through another's work doesn't save its old plan over it" {
+  tab = open_tab("/")
+  tab.store(:local, "instrument-routes", json.encode(Example.two_corridors.plan()), is_heard: false)
+  tab.press_in(first_chair, "right")
+  tab.reload()
+  expect tab.is_visible("Chair 1, column 7, row 5, facing south")
 }
