@@ -81,3 +81,36 @@ test "a tab that slept through another's work doesn't save its old plan over it"
   tab.reload()
   expect tab.is_visible("Chair 1, column 7, row 5, facing south")
 }
+
+test "no way of changing the plan overwrites a save that this tab hasn't heard of" {
+  tab = open_tab("/")
+  tab.focus(first_chair)
+  for key in ["right", "right", "ctrl+z"] { tab.press(key) }
+  tab.focus("Bench, column 1, row 8, facing north")
+
+  newer = json.encode(Example.two_corridors.plan())
+  tab.store(:local, "instrument-routes", newer, is_heard: false)
+  clicks = each(
+    "Undo",
+    "Redo",
+    "Turn",
+    "Remove",
+    "Sterilizer needs water",
+    "Swap Pack and Store",
+    "Start from/An empty floor",
+    "Floor size/More length",
+  )
+  for label in clicks.split('/') { tab.click(label) }
+  expect tab.stored(:local, "instrument-routes") == newer
+  expect tab.is_visible("Chair 1, column 7, row 5, facing south")
+  expect tab.is_visible("The plan was changed in another tab. This is the latest, so try again.")
+  expect tab.is_disabled("Undo") and tab.is_disabled("Redo")
+}
+
+test "an edit that couldn't be saved isn't taken for another tab's" {
+  tab = open_tab("/")
+  tab.press_in(first_chair, "right")
+  tab.set_storage_full(true)
+  for key in ["right", "down", "down", "ctrl+z"] { tab.press(key) }
+  expect tab.is_visible("Chair 1, column 9, row 2, facing north")
+}
