@@ -1,5 +1,6 @@
 // The plan that's being worked on, which is saved in the browser, and its history.
 import storage
+import widgets/toasts
 import extra/undo
 import ./examples { Example }
 import ./plan { Plan }
@@ -22,15 +23,27 @@ pub live can_redo = @history.can_redo()
 pub fn commit(plan: Plan) {
   if plan == @current { return }
   @history.record(@current)
-  @saved.set(plan)
+  save(plan)
 }
 
 pub fn step_back() {
   var plan = copy @current
-  if @history.undo(edit plan) { @saved.set(plan) }
+  if @history.undo(edit plan) { save(plan) }
 }
 
 pub fn step_forward() {
   var plan = copy @current
-  if @history.redo(edit plan) { @saved.set(plan) }
+  if @history.redo(edit plan) { save(plan) }
+}
+
+// A tab can miss another's saves, as when it's frozen. A change to the plan that it still shows
+// would erase that work, so the change is dropped, and the newer plan is shown.
+fn save(plan: Plan) {
+  shown = copy @current
+  @saved.read_again()
+  if @current == shown {
+    @saved.set(plan)
+  } else {
+    toasts.show("The plan was changed in another tab. This is the latest, so try again.")
+  }
 }
