@@ -104,6 +104,7 @@ test "no way of changing the plan overwrites a save that this tab hasn't heard o
   expect tab.stored(:local, "instrument-routes") == newer
   expect tab.is_visible("Chair 1, column 7, row 5, facing south")
   expect tab.is_visible("The plan was changed in another tab. This is the latest, so try again.")
+  expect tab.count(css(".toast")) == 1
   expect tab.is_disabled("Undo") and tab.is_disabled("Redo")
 }
 

@@ -48,7 +48,7 @@ fn summary(current: Survey, tried: Trials) -> Text {
 
 fn apply(swap: Swap) {
   suggestion = copy (@trials.suggestions.first_where(it => it.swap == swap) else return)
-  editor.adopt(suggestion.survey.plan)
+  if not editor.adopt(suggestion.survey.plan) { return }
   toasts.show("Swapped {wording.name_of_swap(swap)}.", kind: :success)
 }
 

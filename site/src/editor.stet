@@ -161,8 +161,10 @@ pub fn redo() {
   office.step_forward()
 }
 
-// Puts a whole plan in place of this one, as one step that can be undone.
-pub fn adopt(plan: Plan) {
+// Puts a whole plan in place of this one, as one step that can be undone. Returns false if another
+// tab's plan took its place first.
+pub fn adopt(plan: Plan) -> ignorable Bool {
   choose_tool(:move)
   office.commit(plan)
+  office.current == plan
 }

@@ -22,11 +22,10 @@ pub view ExampleMenu() {
 }
 
 fn replace_plan(plan: Plan) {
-  if plan != office.current {
+  is_different = plan != office.current
+  if editor.adopt(plan) and is_different {
     toasts.show("Your plan has been replaced. Undo brings it back.")
   }
-
-  editor.adopt(plan)
 }
 
 pub view SizePopover() {
