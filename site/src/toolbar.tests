@@ -109,3 +109,13 @@ test "a partition that's drawn past the desk comes away with the same drag" {
   drag(tab, (2.0, 0.1), (2.0, 7.9))
   expect tab.count(css(".board .partition")) == before
 }
+
+test "a station on a counter along the bottom wall faces the room" {
+  tab = open_tab("/")
+  tab.click("Add worktop")
+  for x in [7.5, 8.5, 9.5] { press_at(tab, x, 7.5) }
+  tab.press("escape")
+  drag(tab, (13.5, 0.5), (8.5, 7.5))
+  expect tab.is_visible("Pack, column 9, row 8, facing north")
+  expect tab.count(css(".itineraries ol")) == 3
+}
