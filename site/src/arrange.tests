@@ -37,3 +37,32 @@ test "any piece can be turned" (seed: u32) {
     expect turn_piece(edit plan, index).facing != before.facing
   }
 }
+
+test "a station that's added or moved onto a worktop can be used, if any side is free" (
+  seed: u32,
+  x: u8,
+  y: u8,
+  facing: Direction,
+  is_moved: Bool,
+) {
+  var plan = random_plan(seed)
+  corner = square(Int(x) % plan.room.columns, Int(y) % plan.room.rows)
+  plan.put(Piece { kind: :worktop, corner, facing }) catch _ { return }
+  index = plan.pieces.find_where(piece => piece.kind == :pack) else return
+  station = Piece { ..plan.pieces[index], corner }
+  if not is_moved { plan.remove(index) }
+  placed = if is_moved {
+    move_piece(edit plan, index, station)
+  } else {
+    add_piece(edit plan, station)
+  }
+
+  free =
+    Direction.all.filter(way => Piece { ..placed, facing: way }.tray_spot().is_free(plan.floor()))
+  expect plan.find(:pack) == placed and placed.corner == corner
+  if free.is_empty() or free.has(facing) {
+    expect placed.facing == facing
+  } else {
+    expect free.has(placed.facing)
+  }
+}
