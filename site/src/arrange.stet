@@ -10,6 +10,9 @@ pub fn move_piece(edit plan: Plan, index: Size, moved: Piece) -> Piece {
       and plan.index_at(moved.corner) is some(other)
       and plan.pieces[other].kind.is_counter() {
     plan.exchange(index, other)
+    if moved.kind.is_station() and plan.pieces[other].kind == :worktop {
+      face_free_side(edit plan, index, moved.facing)
+    }
   } else {
     plan.put(moved, replacing: index)
   }
@@ -17,17 +20,28 @@ pub fn move_piece(edit plan: Plan, index: Size, moved: Piece) -> Piece {
   plan.pieces[index]
 }
 
-// A station that's put down on a worktop takes its place, and faces the same way.
+// A station that's put down on a worktop takes its place, and faces the same way if it can.
 pub fn add_piece(edit plan: Plan, piece: Piece) -> Piece {
   if piece.kind.is_station()
       and plan.index_at(piece.corner) is some(index)
       and plan.pieces[index].kind == :worktop {
     plan.put(Piece { ..plan.pieces[index], kind: piece.kind }, replacing: index)
+    face_free_side(edit plan, index, piece.facing)
     return plan.pieces[index]
   }
 
   plan.put(piece)
   piece
+}
+
+// A worktop shows no front, so it may have been laid facing a wall. The station that has taken its
+// place then turns to a free side, which is `preferred` if it can be.
+fn face_free_side(edit plan: Plan, index: Size, preferred: Direction) {
+  (station, floor) = (copy plan.pieces[index], plan.floor())
+  ways: List<Direction> = [station.facing, preferred, :north, :east, :south, :west]
+  turns = ways.map(facing => Piece { ..station, facing })
+  usable = turns.first_where(turned => turned.tray_spot().is_free(floor)) else return
+  plan.put(usable, replacing: index) catch _ { panic("a station didn't fit its own square") }
 }
 
 // Goes to the next place in that direction where the piece fits, so that the keys can get it past
