@@ -1,6 +1,7 @@
 import ./grid { edge, square }
+import ./piece { Piece }
 import ./routes { Leg, trace_routes }
-import ./sketch { crowded_plan, path, random_plan }
+import ./sketch { crowded_plan, path, random_plan, sketch }
 
 fn traffic_of(walks: [(Flow, List<Square>)]) -> Traffic {
   var traffic = Traffic()
@@ -132,4 +133,12 @@ test "on a crowded floor, the conflicts and who meets in each are those of the s
     ].filter_map(meeting => meeting)
     expect not expected.is_empty() and conflict.meetings(routes.traffic) == expected
   }
+}
+
+test "used and clean trays meet where Pack and Store are used from one square" {
+  var plan =
+    sketch(["........", ".w......", "........", "....Z...", "........", "........", ".....p.."])
+  plan.put(Piece { kind: :chair, corner: square(4, 1), facing: :west })
+  plan.put(Piece { kind: :store, corner: square(6, 5), facing: :west })
+  expect find_conflicts(trace_routes(plan).traffic).all() == [Conflict.crossing(square(5, 5))]
 }
