@@ -94,13 +94,21 @@ spec fn is_shared(routes: Routes, step: Edge) -> Bool {
   }
 }
 
-// It's only a handover, and not a meeting, if all who come there are trays that stop or start.
+// Two kinds on one square meet, unless it's a handover and all who come are trays that stop or
+// start.
 spec fn is_met(routes: Routes, square: Square) -> Bool {
   any a: Leg, b: Leg {
     are_unlike(routes, a, b)
       and a.squares.has(square)
       and b.squares.has(square)
-      and (a.flow == :visitors or passes(a.squares, square))
+      and (a.flow == :visitors or passes(a.squares, square) or not is_handover(routes, square))
+  }
+}
+
+// A tray only changes from used to clean at the sterilizer, and back again at its chair.
+spec fn is_handover(routes: Routes, square: Square) -> Bool {
+  any leg: Leg {
+    routes.has(leg) and leg.from.kind is :chair | :sterilize and leg.squares.first() == square
   }
 }
 

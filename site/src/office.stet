@@ -1,7 +1,7 @@
 // The plan that's being worked on, which is saved in the browser, and its history.
 import storage
-import widgets/toasts
 import extra/undo
+import widgets/toasts
 import ./examples { Example }
 import ./plan { Plan }
 
