@@ -159,12 +159,14 @@ proof fn tally_shows_meetings(routes: Routes, square: Square) {
   legs_show(routes, :is_on(:clean, square))
   legs_show(routes, :is_on(:visitors, square))
   legs_show(routes, :is_passed(square))
+  legs_show(routes, :is_handover(square))
 }
 
 proof fn legs_show(routes: Routes, fact: Fact) {
   require routes.is_tallied()
-  claim routes.traffic.says(fact)
-    == (any leg: Leg { routes.has(leg) and shows(leg.flow, leg.squares, fact) })
+  claim routes.traffic.says(fact) == (any leg: Leg {
+    routes.has(leg) and shows(leg.flow, leg.squares, leg.from.kind.is_handover(), fact)
+  })
 
   prove every route in routes.visits {
     every leg in route.legs { routes.has(leg) }

@@ -3,9 +3,9 @@ import ./piece { Piece }
 import ./routes { Leg, trace_routes }
 import ./sketch { crowded_plan, path, random_plan, sketch }
 
-fn traffic_of(walks: [(Flow, List<Square>)]) -> Traffic {
+fn traffic_of(walks: [(Flow, List<Square>)], handover: Square? = none) -> Traffic {
   var traffic = Traffic()
-  for (flow, squares) in walks { traffic.add(flow, squares) }
+  for (flow, squares) in walks { traffic.add(flow, squares, squares[0] == handover) }
   traffic
 }
 
@@ -50,9 +50,14 @@ test "routes of one kind, and routes in lanes side by side, don't conflict" {
 test "a handover isn't a conflict, unless someone else is there" {
   handover: List<(Flow, List<Square>)> = [(:used, along_row(1, 0, 2)), (:clean, along_row(1, 2, 4))]
   through = path([(2, 0), (2, 1), (2, 2)])
-  expect lengths(traffic_of(handover)) == []
-  expect lengths(traffic_of(handover + [(:used, through)])) == [0]
-  expect lengths(traffic_of(handover + [(:visitors, path([(2, 0), (2, 1)]))])) == [0]
+  expect lengths(traffic_of(handover, square(2, 1))) == []
+  expect lengths(traffic_of(handover + [(:used, through)], square(2, 1))) == [0]
+  expect lengths(traffic_of(handover + [(:visitors, path([(2, 0), (2, 1)]))], square(2, 1))) == [0]
+}
+
+// The models find a handover by where a tray's route changes color.
+fn changes_flow(legs: [Leg], place: Square) -> Bool {
+  legs.any(a => a.squares.last() == place and legs.any(b => b.from == a.to and b.flow != a.flow))
 }
 
 // A slow model, which compares every two legs, and joins places up by relabeling them.
@@ -67,6 +72,7 @@ fn model_lengths(legs: [Leg]) -> List<Int> {
           and b.flow != :visitors
           and (i == 0 or i == a.steps())
           and (j == 0 or j == b.steps())
+          and changes_flow(legs, here)
         if not is_handover { labels[here] = here.x * 100 + here.y }
         if i > 0 and b.squares.find(a.squares[i - 1]) is some(k) and (k - j).abs() == 1 {
           shared.add(edge(a.squares[i - 1], here))
@@ -110,9 +116,11 @@ fn model_meeting(legs: [Leg], conflict: Conflict, first: Flow, second: Flow) -> 
   )
   is_met = conflict.squares().any(place => {
     here = legs.filter(leg => leg.squares.has(place))
-    is_handover = here.all(
-      leg => leg.flow != :visitors and (leg.squares.first() == place or leg.squares.last() == place)
-    )
+    is_handover = changes_flow(legs, place)
+      and here.all(
+        leg => leg.flow != :visitors
+          and (leg.squares.first() == place or leg.squares.last() == place)
+      )
     not is_handover and [first, second].all(flow => here.any(leg => leg.flow == flow))
   })
 

@@ -27,9 +27,11 @@ fn takes_step(leg: Leg, from: Square, to: Square) -> Bool {
 fn model_cost(earlier: [Leg], flow: Flow, from: Square, to: Square) -> Int {
   along = earlier.filter(leg => takes_step(leg, from, to))
   there = earlier.filter(leg => leg.squares.has(to))
-  is_handover = there.all(
-    leg => leg.flow != :visitors and (leg.squares.first() == to or leg.squares.last() == to)
-  )
+  is_changed_here = there.any(leg => leg.from.kind is :chair | :sterilize and leg.squares[0] == to)
+  is_handover = is_changed_here
+    and there.all(
+      leg => leg.flow != :visitors and (leg.squares.first() == to or leg.squares.last() == to)
+    )
   has_met = there.any(leg => leg.flow == flow) and not is_handover
   meeting = if there.any(leg => leg.flow != flow) and not has_met { 500 } else { 0 }
   meeting + if along.is_empty() { 3 } else if along.any(leg => leg.flow == flow) { 0 } else { 1000 }

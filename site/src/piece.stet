@@ -24,6 +24,9 @@ pub const stations: List<Kind> = [:wash, :pack, :sterilize, :store]
 
 pub fn Kind.is_station(self) -> Bool { self is :wash | :pack | :sterilize | :store }
 
+// A tray comes to these clean and leaves used, or the other way round.
+pub fn Kind.is_handover(self) -> Bool { self is :chair | :sterilize }
+
 pub fn Kind.is_counter(self) -> Bool { @is_station() or self == :worktop }
 
 // `corner` is the top left square that it covers. A chair faces the way that a patient's feet

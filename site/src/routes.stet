@@ -47,7 +47,9 @@ pub spec fn Routes.is_tallied(self) -> Bool {
 }
 
 spec fn Route.shows(self, fact: Fact) -> Bool {
-  any leg in @legs { shows(leg.flow, leg.squares, fact) }
+  any leg in @legs {
+    shows(leg.flow, leg.squares, leg.from.kind.is_handover(), fact)
+  }
 }
 
 spec fn is_added(before: Traffic, route: Route, after: Traffic) -> Bool {
@@ -138,7 +140,8 @@ fn carry(floor: Floor, flow: Flow, from: Piece, to: Piece, edit traffic: Traffic
 
   claim every fact: Fact {
     if succeeds {
-      traffic.says(fact) == ((old traffic).says(fact) or shows(flow, result.squares, fact))
+      traffic.says(fact)
+        == ((old traffic).says(fact) or shows(flow, result.squares, from.kind.is_handover(), fact))
     }
   }
 
@@ -148,7 +151,7 @@ fn carry(floor: Floor, flow: Flow, from: Piece, to: Piece, edit traffic: Traffic
 
   (start, end) = (from.tray_spot().stand, to.tray_spot().stand)
   squares = lane.quietest_walk(floor, start, end, flow, traffic) else fail Problem.no_way(from, to)
-  traffic.add(flow, squares)
+  traffic.add(flow, squares, from.kind.is_handover())
   Leg { flow, from, to, squares }
 }
 
@@ -177,10 +180,10 @@ fn visit_to(plan: Plan, floor: Floor, chair: Piece, edit traffic: Traffic) -> Ro
     invariant every fact: Fact {
       traffic.says(fact)
         == ((old traffic).says(fact)
-          or (any done in legs[..at] { shows(:visitors, done.squares, fact) }))
+          or (any done in legs[..at] { shows(:visitors, done.squares, false, fact) }))
     }
 
-    traffic.add(:visitors, leg.squares)
+    traffic.add(:visitors, leg.squares, starts_at_handover: false)
   }
 
   Route { chair, legs }

@@ -92,7 +92,10 @@ test "each chair gets its routes or a reason, and the traffic is what they add u
   expect is_complete == routes.problems.is_empty()
 
   var traffic = Traffic()
-  for leg in routes.legs() { traffic.add(leg.flow, leg.squares) }
+  for leg in routes.legs() {
+    traffic.add(leg.flow, leg.squares, leg.from.kind.is_handover())
+  }
+
   expect traffic == routes.traffic
 }
 
