@@ -10,6 +10,19 @@ experimental, and it has only been tried in Chromium.
     stet prove          # proves the claims
     stet release        # writes the site to site/dist
 
+## Questions for the owner
+
+- **Should one step back count twice?** In "The narrow floor" a tray goes back once, for 1.2 m from
+  Pack to Sterilize. Both turns are listed, so the total is 2.4 m, and swaps are ranked by that. It
+  could count once instead.
+- **Should a visitor's whole way be the shortest?** They call at the end of the desk that's nearer
+  to the entrance. If a partition parts its two ends, that can be longer, such as 7.2 m for 4.2 m.
+- **Should swaps be advised while some routes are missing?** They are, once one tray has a route.
+  The warnings are only beside the main plan, so the printed sheet of swaps doesn't have them.
+- **Should an old plan outlast a reload?** Only Undo brings back what **Start from** or **Open**
+  replaced, or the partitions and plumbing that a smaller floor dropped. A reload clears Undo, and
+  so does a change in another tab. A browser that's killed can also lose its last minute of saves.
+
 ## Using it
 
 - **Drag** a piece, and the routes follow. Drop one station on another to swap them. Select a chair
@@ -18,7 +31,9 @@ experimental, and it has only been tried in Chromium.
   Going over either again takes it away.
 - Each conflict has a letter on the plan and in the list. Below, the two best swaps stand beside
   your plan, above a table of all six. **Print** puts all of that on paper.
-- The plan is saved in the browser. **Download** and **Open** carry it to another.
+- The plan is saved in the browser. **Download** and **Open** carry it to another. If a tab has
+  missed another's work, it drops your next change, shows the newer plan and says so.
+- A station that's put on a worktop faces as the worktop did, or else turns to a free side.
 - With keys, Tab reaches each piece, the arrows move it, R turns it and Delete removes it. M, P and W
   pick a tool, which the arrows aim and Enter uses. Escape lets go, and Ctrl+Z undoes.
 
@@ -37,7 +52,7 @@ layout too, since it's claimed of every `Survey`. (`survey.stet`)
   reason is recorded, and the obstacle that it names is really there. (`route_rules.stet`)
 - Each step that two kinds of route take is in exactly one stretch, and no other step is. A stretch
   is joined up, and no two stretches share a square. Any other square where two kinds meet is one
-  crossing, unless it's a handover. (`conflicts.stet`, `stretch.stet`)
+  crossing, unless it's a handover at a chair or the sterilizer. (`conflicts.stet`, `stretch.stet`)
 - Pack or Sterilize is reported as doubling back just when it's on no shortest walk between its
   neighbors in the sequence, provided that all three can be reached. Its length is half of the extra
   walk, round partitions and furniture. (`double_back.stet`)
@@ -84,6 +99,7 @@ people use it from, and how a number of steps is written in meters.
 - Only different kinds of traffic conflict. A stretch is one conflict even if all three kinds use
   it, and its entry says how far each pair goes together. A used tray that ends where a clean one
   begins is a handover, and isn't a conflict unless someone else comes through that square.
+  That's only so at a chair and at the sterilizer, though another station may share their square.
 - The floor can't say which of several equally short walks someone takes, so one rule does. All the
   visitors are traced first, and then the trays. Both go by where each chair's top left square is,
   from left to right, and from top to bottom within a column. Each leg takes the shortest walk that
