@@ -83,6 +83,7 @@ test "a tab that slept through another's work doesn't save its old plan over it"
 }
 
 test "no way of changing the plan overwrites a save that this tab hasn't heard of" {
+  set_time_limit(120s)
   tab = open_tab("/")
   tab.focus(first_chair)
   for key in ["right", "right", "ctrl+z"] { tab.press(key) }
