@@ -20,7 +20,11 @@ pub type Traffic {
 pub fn Traffic.new() -> Traffic { Traffic {} }
 
 // What the tally can say of a kind of traffic.
-pub spec type Fact = takes(Flow, Edge) | is_on(Flow, Square) | is_passed(Square) | is_handover(Square)
+pub spec type Fact =
+  | takes(Flow, Edge)
+  | is_on(Flow, Square)
+  | is_passed(Square)
+  | is_handover(Square)
 
 pub spec fn Traffic.says(self, fact: Fact) -> Bool {
   match fact {
