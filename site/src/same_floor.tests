@@ -6,21 +6,10 @@ import ./examples { Example }
 import ./grid { edge, square }
 import ./piece { Kind, Piece }
 import ./plan { Plan }
-import ./sketch { random_plan, redrawn, unnumbered }
+import ./sketch { floor_of, random_plan, redrawn, unnumbered }
 import ./survey { survey }
 
 with test_tabs
-
-// Places pieces in this order, facing south. Columns and rows count from 1, as they do on the page.
-fn floor_of(pieces: [(Kind, Int, Int)], wet_columns: [Int]) -> Plan {
-  var plan = Example.empty_floor.plan()
-  for (kind, column, row) in pieces {
-    plan.put(Piece { kind, corner: square(column - 1, row - 1) })
-  }
-
-  for column in wet_columns { plan.add_plumbing(square(column - 1, 0)) }
-  plan
-}
 
 fn three_chairs(columns: [Int]) -> Plan {
   others: List<(Kind, Int, Int)> = [

@@ -1,5 +1,6 @@
 // Plans for tests, drawn as text.
 import random
+import ./examples { Example }
 import ./grid { Direction, Square, edge, square }
 import ./piece { Kind, Piece }
 import ./plan { Plan, Room }
@@ -34,6 +35,26 @@ pub fn sketch(rows: [Str]) -> Plan {
   }
 
   plan
+}
+
+// Places pieces in this order, facing south. Columns and rows count from 1, as they do on the page.
+pub fn floor_of(pieces: [(Kind, Int, Int)], wet_columns: [Int]) -> Plan {
+  var plan = Example.empty_floor.plan()
+  for (kind, column, row) in pieces {
+    plan.put(Piece { kind, corner: square(column - 1, row - 1) })
+  }
+
+  for column in wet_columns { plan.add_plumbing(square(column - 1, 0)) }
+  plan
+}
+
+// One chair, and a counter along the top wall with its stations in these columns.
+pub fn counter_at(wash: Int, pack: Int, sterilize: Int, store: Int) -> Plan {
+  pieces: List<(Kind, Int, Int)> = [
+    (:entrance, 1, 5), (:chair, 11, 6), (:wash, wash, 1), (:pack, pack, 1),
+    (:sterilize, sterilize, 1), (:store, store, 1),
+  ]
+  floor_of(pieces, [wash])
 }
 
 pub fn path(points: [(Int, Int)]) -> List<Square> { points.map(((x, y)) => square(x, y)) }

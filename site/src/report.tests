@@ -1,0 +1,53 @@
+import test_tabs { BrowserTab, css, open_tab }
+import ./acting { open_plan, totals }
+import ./sketch { counter_at }
+
+with test_tabs
+
+fn turns(tab: BrowserTab) -> List<Text> {
+  tab.texts(css(".findings li:has(.turning) :is(.letter, small, .length)"))
+}
+
+test "the narrow floor's one step back is listed at both turns, and counted once" {
+  tab = open_tab("/")
+  expect totals(tab) == ["5", "3.6 m", "1.2 m"]
+  expect turns(tab) == [
+    "F",
+    "Pack isn't on the way from Wash to Sterilize",
+    "1.2 m",
+    "G",
+    "Sterilize isn't on the way from Pack to Store",
+    "1.2 m is also counted at Pack",
+    "1.2 m",
+  ]
+  expect tab.texts(css("tbody tr"))[..4] == [
+    "Pack and Sterilize Better 4 2.4 m 0.0 m 36.0 m Swap",
+    "Sterilize and Store Worse 3 7.2 m 1.2 m 46.8 m Swap",
+    "Wash and Sterilize Worse 2 7.2 m 2.4 m 45.6 m Swap",
+    "Pack and Store Worse 3 7.2 m 2.4 m 49.2 m Swap",
+  ]
+}
+
+test "a turn that lies within the other adds nothing, and the advice goes by that" {
+  tab = open_plan(counter_at(11, 17, 12, 14))
+  expect totals(tab)[2] == "3.0 m"
+  expect tab.texts(css(".findings li:has(.turning) .length")) == ["3.0 m", "1.2 m"]
+  expect turns(tab).has("1.2 m is also counted at Pack")
+  expect tab.texts(css(".verdict")) == ["Yes. The best is to swap Pack and Store."]
+  expect tab.texts(css(".layout:nth-child(2) .value"))[1..3] == ["1.2 m", "1.2 m"]
+}
+
+test "two separate steps back are added together" {
+  tab = open_plan(counter_at(12, 11, 17, 14))
+  expect totals(tab)[2] == "2.4 m"
+  expect tab.texts(css(".findings li:has(.turning) .length")) == ["0.6 m", "1.8 m"]
+  expect not tab.has_text(css(".findings"), "counted")
+}
+
+test "where two turns only partly overlap, Sterilize's entry gives the part that they share" {
+  // Of the 6 steps from Pack to Sterilize, the first 5 and the last 4 go back.
+  tab = open_plan(counter_at(12, 17, 11, 15))
+  expect totals(tab)[2] == "3.6 m"
+  expect tab.texts(css(".findings li:has(.turning) .length")) == ["3.0 m", "2.4 m"]
+  expect turns(tab).has("1.8 m is also counted at Pack")
+}
