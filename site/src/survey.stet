@@ -24,6 +24,9 @@ pub type Survey {
   claim @score.conflicts == @conflicts.stretches.size + @conflicts.crossings.size
   claim @score.shared == @conflicts.stretches.sum(stretch => stretch.steps.size)
   claim @score.doubled_back == @double_backs.sum(turn => turn.steps)
+  // No step back counts twice. They're all taken on a tray's third leg, from Pack to Sterilize.
+  claim every route in @routes.trays { @score.doubled_back < route.legs[2].squares.size }
+  claim every turn in @double_backs { turn.steps <= @score.doubled_back }
   claim @score.carried == @routes.trays.sum(route => route.legs.sum(leg => leg.squares.size - 1))
   claim @score.dry_stations == @sorted.pieces.count(piece => @sorted.lacks_water(piece))
 

@@ -1,5 +1,6 @@
+import random
 import ./grid { square }
-import ./sketch { random_plan, redrawn, sketch }
+import ./sketch { counter_at, random_plan, redrawn, sketch }
 import ./survey { Score }
 
 // The chair's trays are handed over at the left end of the counter's aisle.
@@ -22,6 +23,29 @@ test "the swap that straightens the counter comes first" {
   expect names(trials)[0] == "pack sterilize"
   expect trials.suggestions[0].survey.score.doubled_back == 0
   expect trials.suggestions[0].survey.plan.find(:pack)?.corner == square(6, 0)
+}
+
+// Along a straight counter, a step from Pack to Sterilize goes back if it undoes one from Wash to
+// Pack, or if one from Sterilize to Store undoes it.
+fn steps_retraced(found: Survey) -> Int {
+  [_, to_pack, to_sterilize, to_store, _] = found.routes.trays[0].legs else panic("not a circuit")
+  var count = 0
+  for i in 1..to_sterilize.squares.size {
+    step = to_sterilize.squares[i - 1..=i]
+    if [to_pack, to_store].any(leg => step.all(place => leg.squares.has(place))) { count += 1 }
+  }
+
+  count
+}
+
+test "each step that's retraced counts once, for a straight counter and its swaps" (seed: u32) {
+  var columns = List.filled_by(20, i => i + 1), dice = random.new(seed)
+  dice.shuffle(edit columns)
+  var plan = counter_at(columns[0], columns[1], columns[2], columns[3])
+  for column in columns[..4] { plan.add_plumbing(square(column - 1, 0)) }
+  layouts = [survey(plan)] + try_swaps(plan).suggestions.map(tried => copy tried.survey)
+  expect layouts.size == 7
+  for layout in layouts { expect layout.score.doubled_back == steps_retraced(layout) }
 }
 
 // Everything but the order that the plan was drawn in.
