@@ -12,9 +12,6 @@ experimental, and it has only been tried in Chromium.
 
 ## Questions for the owner
 
-- **Should one step back count twice?** In "The narrow floor" a tray goes back once, for 1.2 m from
-  Pack to Sterilize. Both turns are listed, so the total is 2.4 m, and swaps are ranked by that. It
-  could count once instead.
 - **Should a visitor's whole way be the shortest?** They call at the end of the desk that's nearer
   to the entrance. If a partition parts its two ends, that can be longer, such as 7.2 m for 4.2 m.
 - **Should swaps be advised while some routes are missing?** They are, once one tray has a route.
@@ -56,8 +53,11 @@ layout too, since it's claimed of every `Survey`. (`survey.stet`)
 - Pack or Sterilize is reported as doubling back just when it's on no shortest walk between its
   neighbors in the sequence, provided that all three can be reached. Its length is half of the extra
   walk, round partitions and furniture. (`double_back.stet`)
-- The totals are those of these routes, conflicts and double-backs. The list of findings has each of
-  them once, and gives a stretch its whole length. (`survey.stet`, `wording.stet`)
+- No step back counts twice. The total of doubling back is the turns added together, but never more
+  than the walk from Pack to Sterilize, which both lie on. Nor is it less than either turn.
+  (`double_back.stet`, `survey.stet`)
+- The other totals are those of these routes and conflicts. The list of findings has each conflict
+  and turn once, with its whole length. (`survey.stet`, `wording.stet`)
 - There's always a warning if there's no chair, if a chair lacks a route, or if a station lacks its
   water. (`wording.stet`)
 - Each of the six swaps is tried once. A suggestion is your plan with just those two stations
@@ -82,6 +82,8 @@ people use it from, and how a number of steps is written in meters.
 - That the page shows the proved values: the report, the drawings, the table, the sentence that
   names the best swap, and the plan that **Use this** makes. These are read back for the first
   example, and for four floors with up to eight chairs.
+- That Sterilize's entry says how much is also counted at Pack, where the total is less than the
+  turns' sum. Along straight counters, the total is also compared with a count of retraced steps.
 - That nothing panics, on random floors and on a corridor that winds through the largest one.
 - Which of several equally short walks is taken, and which kinds of traffic a conflict's entry names
   and how far each pair goes together. Both are compared with slow models on random floors.

@@ -12,7 +12,7 @@ test "the first screen draws three chairs, four stations and their routes" {
 
 test "the example's conflicts are listed with their lengths, and add up to the totals" {
   tab = open_tab("/")
-  expect tab.texts(css(".totals dd")) == ["5", "3.6 m", "2.4 m"]
+  expect tab.texts(css(".totals dd")) == ["5", "3.6 m", "1.2 m"]
   expect tab.texts(css(".findings strong")) == [
     "Shared stretch near Chair 1",
     "Shared stretch near Pack",
@@ -35,6 +35,7 @@ test "the example's conflicts are listed with their lengths, and add up to the t
     "Used trays and clean trays cross",
     "Pack isn't on the way from Wash to Sterilize",
     "Sterilize isn't on the way from Pack to Store",
+    "1.2 m is also counted at Pack",
   ]
 }
 
@@ -112,7 +113,7 @@ test "a saved plan that can't be read gives way to the example, and the page say
   expect tab.is_visible(
     "The plan that was saved in this browser couldn't be read, so this is the example."
   )
-  expect tab.texts(css(".totals dd")) == ["5", "3.6 m", "2.4 m"]
+  expect tab.texts(css(".totals dd")) == ["5", "3.6 m", "1.2 m"]
 }
 
 test "editing and undo still work when the browser can't save" {
@@ -121,7 +122,7 @@ test "editing and undo still work when the browser can't save" {
   tab.click("Swap Pack and Sterilize")
   expect tab.texts(css(".totals dd")) == ["4", "2.4 m", "0.0 m"]
   tab.click("Undo")
-  expect tab.texts(css(".totals dd")) == ["5", "3.6 m", "2.4 m"]
+  expect tab.texts(css(".totals dd")) == ["5", "3.6 m", "1.2 m"]
 }
 
 test "random use never breaks the page" {

@@ -5,13 +5,13 @@ import ./examples { Example }
 
 with test_tabs
 
-const first_totals: List<Text> = ["5", "3.6 m", "2.4 m"]
+const first_totals: List<Text> = ["5", "3.6 m", "1.2 m"]
 const first_chair = "Chair 1, column 7, row 1, facing north"
 
 test "the routes follow a station while it's dragged, and the whole drag is one step to undo" {
   tab = open_tab("/")
   start_drag(tab, (13.5, 0.5), (14.5, 0.5))
-  expect totals(tab) == ["5", "3.0 m", "1.2 m"] and tab.is_disabled("Undo")
+  expect totals(tab) == ["5", "3.0 m", "0.6 m"] and tab.is_disabled("Undo")
   point(tab, 15.5, 0.5)
   tab.pointer_up()
   expect totals(tab) == ["4", "2.4 m", "0.0 m"]

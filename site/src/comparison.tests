@@ -13,9 +13,9 @@ test "the best layouts stand beside the plan, each with its own figures and draw
   expect tab.texts(css(".layout .badge")) == ["Your plan", "Better", "Worse"]
 
   // Each tray saves 4 steps along the counter, and B, which was 2 steps long, is gone.
-  expect tab.texts(css(".layout:nth-child(1) .value")) == ["5", "3.6 m", "2.4 m", "43.2 m"]
+  expect tab.texts(css(".layout:nth-child(1) .value")) == ["5", "3.6 m", "1.2 m", "43.2 m"]
   expect tab.texts(css(".layout:nth-child(2) .value")) == ["4", "2.4 m", "0.0 m", "36.0 m"]
-  expect tab.texts(css(".layout:nth-child(2) .change")) == ["−1", "−1.2 m", "−2.4 m", "−7.2 m"]
+  expect tab.texts(css(".layout:nth-child(2) .change")) == ["−1", "−1.2 m", "−1.2 m", "−7.2 m"]
   expect tab.texts(css(".layout:nth-child(2) .counter li"))
     == ["Store", "Sterilize", "Pack", "Wash"]
   expect tab.attribute(css(".layout:nth-child(2) .furniture.pack"), "transform")
@@ -40,7 +40,7 @@ test "using a layout changes the plan once, even on a double click, and can be u
   expect totals(tab) == ["4", "2.4 m", "0.0 m"]
   expect tab.texts(css(".verdict")) == ["No single swap improves on this layout."]
   tab.click("Undo")
-  expect totals(tab) == ["5", "3.6 m", "2.4 m"] and tab.is_disabled("Undo")
+  expect totals(tab) == ["5", "3.6 m", "1.2 m"] and tab.is_disabled("Undo")
 }
 
 test "a swap from the table is the one that its row names" {

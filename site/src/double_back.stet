@@ -1,5 +1,5 @@
 // The places where the counter's sequence turns back on itself.
-import ./floor { Floor, fits_colors }
+import ./floor { Floor, detours_are_no_shorter, fits_colors, walks_go_both_ways }
 import ./grid { Square }
 import ./piece { Piece, stations }
 import ./plan { Plan }
@@ -22,6 +22,62 @@ pub fn find_double_backs(plan: Plan) -> List<DoubleBack> {
   }
 
   found
+}
+
+// How far a tray is carried back in all. Both turns lie on the walk from Pack to Sterilize, one at
+// each end, so whatever they add up to beyond its length is the same steps again.
+pub fn total_steps_back(plan: Plan, turns: [DoubleBack]) -> Int {
+  proved require are_double_backs(plan, turns)
+  claim is_total_of(plan, turns, result)
+  claim every turn in turns { turn.steps <= result }
+
+  first = turns.first() else return 0
+  (pack, sterilizer) = if first.station.kind == :pack {
+    (first.station, first.after)
+  } else {
+    (first.before, first.station)
+  }
+
+  walk = distance(plan.floor(), pack, sterilizer) else panic("a turn's stations have no walk")
+  prove every turn in turns { 0 < turn.steps <= walk } by {
+    turns_fit_both_walks(
+      plan.floor(),
+      turn.before.tray_spot().stand,
+      turn.station.tray_spot().stand,
+      turn.after.tray_spot().stand,
+    )
+  }
+
+  min(turns.sum(turn => turn.steps), walk)
+}
+
+// Half of a detour is no longer than the walk to its middle stop, or the walk on from there.
+proof fn turns_fit_both_walks(floor: Floor, from: Square, through: Square, to: Square) {
+  claim every there: Int, onward: Int, direct: Int {
+    if floor.is_distance(from, through, there)
+        and floor.is_distance(through, to, onward)
+        and floor.is_distance(from, to, direct) {
+      there + onward - direct <= 2 * min(there, onward)
+    }
+  }
+
+  walks_go_both_ways(floor, from, through)
+  walks_go_both_ways(floor, through, to)
+  detours_are_no_shorter(floor, from, to, through)
+  detours_are_no_shorter(floor, through, from, to)
+}
+
+// The turns are added together, up to the length of the walk from Pack to Sterilize.
+pub spec fn is_total_of(plan: Plan, turns: [DoubleBack], total: Int) -> Bool {
+  if turns.is_empty() { return total == 0 }
+  any pack: Piece, sterilizer: Piece, walk: Int {
+    plan.pieces.has(pack)
+      and pack.kind == :pack
+      and plan.pieces.has(sterilizer)
+      and sterilizer.kind == :sterilize
+      and are_apart(plan.floor(), pack, sterilizer, walk)
+      and total == min(turns.sum(turn => turn.steps), walk)
+  }
 }
 
 // Every turn is listed once, and nothing else is.

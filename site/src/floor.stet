@@ -232,6 +232,23 @@ pub proof fn walks_go_both_ways(floor: Floor, from: Square, to: Square) {
   }
 }
 
+// Going by way of some other square is never shorter.
+pub proof fn detours_are_no_shorter(floor: Floor, from: Square, through: Square, to: Square) {
+  claim every there: Int, onward: Int, direct: Int {
+    if floor.is_distance(from, through, there)
+        and floor.is_distance(through, to, onward)
+        and floor.is_distance(from, to, direct) {
+      direct <= there + onward
+    }
+  }
+
+  prove every there: List<Square>, onward: List<Square> {
+    if floor.is_walk(there, from, through) and floor.is_walk(onward, through, to) {
+      floor.is_walk(there + onward[1..], from, to)
+    }
+  }
+}
+
 proof fn no_walk_is_shorter(distances: Distances, start: Square) {
   claim every squares: List<Square> {
     if distances.floor.is_walk(squares, start, distances.goal) {

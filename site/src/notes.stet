@@ -21,7 +21,8 @@ pub view Notes() {
         <dt>"Doubling back"</dt>
         <dd>
           "The counter doubles back at a station that isn't on the way from the one before it to the one after. "
-          "The length is how far the tray has to be carried back."
+          "The length is how far the tray has to be carried back. "
+          "The total adds the turns together, but is never more than the walk from Pack to Sterilize, so no step counts twice."
         </dd>
       </div>
       <div>

@@ -32,7 +32,7 @@ test "starting from an example can be undone" {
   tab.click("Two corridors")
   expect tab.is_checked("Sterilizer needs water")
   tab.click("Undo")
-  expect totals(tab) == ["5", "3.6 m", "2.4 m"]
+  expect totals(tab) == ["5", "3.6 m", "1.2 m"]
 }
 
 test "the floor grows, but doesn't shrink past a piece" {

@@ -56,7 +56,7 @@ test "a chair that's removed and put back changes nothing but the chairs' number
   tab = open_tab("/")
   (figures, routes) = (figures_and_advice(tab), drawn(tab, ".lane .line", "d"))
   findings = tab.texts(css(".findings li"))
-  expect figures[..3] == ["5", "3.6 m", "2.4 m"] and routes.size == 21
+  expect figures[..3] == ["5", "3.6 m", "1.2 m"] and routes.size == 21
 
   press_at(tab, 6.5, 1.5)
   tab.click("Remove")
@@ -96,7 +96,7 @@ test "putting a chair back doesn't add shared floor to the two corridors" {
 
 test "all six orders of placing three chairs get the same figures and advice" {
   first = open_plan(three_chairs([7, 11, 15]))
-  expect first.texts(css(".layout:first-child .value"))[1..] == ["1.8 m", "1.2 m", "31.2 m"]
+  expect first.texts(css(".layout:first-child .value"))[1..] == ["1.8 m", "0.6 m", "31.2 m"]
   expect first.texts(css(".verdict")) == ["Yes. The best is to swap Pack and Sterilize."]
   for index, columns in [[7, 15, 11], [11, 7, 15], [11, 15, 7], [15, 7, 11], [15, 11, 7]] {
     other = open_plan(three_chairs(columns), browser: "other {index}")
@@ -186,5 +186,5 @@ test "a mirror image is another floor, and can get other figures" {
     )
   }
 
-  expect totals(open_plan(mirrored)) == ["5", "6.0 m", "2.4 m"]
+  expect totals(open_plan(mirrored)) == ["5", "6.0 m", "1.2 m"]
 }

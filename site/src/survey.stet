@@ -1,6 +1,8 @@
 // All that the page has to say about one layout.
 import ./conflicts { Conflicts, are_conflicts_of, conflicts_of }
-import ./double_back { DoubleBack, are_double_backs, find_double_backs }
+import ./double_back {
+  DoubleBack, are_double_backs, find_double_backs, is_total_of, total_steps_back,
+}
 import ./piece { Kind, Piece }
 import ./plan { Plan, is_same_floor, same_floor_sorts_alike }
 import ./route_rules { are_routes_of }
@@ -23,7 +25,7 @@ pub type Survey {
   claim are_double_backs(@sorted, @double_backs)
   claim @score.conflicts == @conflicts.stretches.size + @conflicts.crossings.size
   claim @score.shared == @conflicts.stretches.sum(stretch => stretch.steps.size)
-  claim @score.doubled_back == @double_backs.sum(turn => turn.steps)
+  claim is_total_of(@sorted, @double_backs, @score.doubled_back)
   // No step back counts twice. They're all taken on a tray's third leg, from Pack to Sterilize.
   claim every route in @routes.trays { @score.doubled_back < route.legs[2].squares.size }
   claim every turn in @double_backs { turn.steps <= @score.doubled_back }
@@ -50,7 +52,7 @@ pub fn survey(plan: Plan) -> Survey {
     dry_stations: sorted.dry_stations().size,
     conflicts: conflicts.count(),
     shared: conflicts.shared_steps(),
-    doubled_back: double_backs.sum(turn => turn.steps),
+    doubled_back: total_steps_back(sorted, double_backs),
     carried: routes.trays.sum(route => route.legs.sum(leg => leg.steps())),
   }
 

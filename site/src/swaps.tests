@@ -14,7 +14,7 @@ fn names(trials: Trials) -> List<Text> {
 
 test "a layout's score is worked out from its routes" {
   // Used trays go out to column 6 and back to 5, and clean ones on to 7 and all the way home.
-  expected = Score { dry_stations: 0, conflicts: 1, shared: 6, doubled_back: 2, carried: 16 }
+  expected = Score { dry_stations: 0, conflicts: 1, shared: 6, doubled_back: 1, carried: 16 }
   expect survey(office("....WZPS")).score == expected
 }
 

@@ -12,7 +12,7 @@ test "a partition across the floor stops the visitors, and a doorway lets them t
     == [1, 2, 3].map(n => "There's no way from the reception desk to chair {n}.")
 
   press_at(tab, 4.0, 3.5)
-  expect tab.count(css(".report .alert")) == 0 and totals(tab) == ["5", "3.6 m", "2.4 m"]
+  expect tab.count(css(".report .alert")) == 0 and totals(tab) == ["5", "3.6 m", "1.2 m"]
 }
 
 test "a fourth chair gets routes of its own, once it's put where it fits" {
@@ -54,11 +54,11 @@ test "Escape, an undo or another tool gives up a drag" {
   tab = open_tab("/")
   for key in ["escape", "ctrl+z", "p"] {
     start_drag(tab, (13.5, 0.5), (14.5, 0.5))
-    expect totals(tab) == ["5", "3.0 m", "1.2 m"]
+    expect totals(tab) == ["5", "3.0 m", "0.6 m"]
     tab.press(key)
     point(tab, 15.5, 0.5)
     tab.pointer_up()
-    expect totals(tab) == ["5", "3.6 m", "2.4 m"] and tab.is_disabled("Undo")
+    expect totals(tab) == ["5", "3.6 m", "1.2 m"] and tab.is_disabled("Undo")
   }
 }
 

@@ -68,14 +68,12 @@ pub fn findings_of(survey: Survey) -> List<Finding> {
       == listed + survey.double_backs[..at].map(done => Subject.double_back(done))
     invariant every finding in findings { gives_its_length(finding) }
 
-    (before, station, after) =
-      (turn.before.kind.label, turn.station.kind.label, turn.after.kind.label)
     findings.push(Finding {
       letter: letter(findings.size),
       subject: :double_back(turn),
-      title: "Doubles back at {station}",
+      title: "Doubles back at {turn.station.kind.label}",
       length: meters(turn.steps),
-      details: ["{station} isn't on the way from {before} to {after}"],
+      details: describe_turn(survey, turn),
     })
   }
 
@@ -88,6 +86,19 @@ spec fn gives_its_length(finding: Finding) -> Bool {
     :conflict(:crossing(_)) => finding.length is none
     :double_back(turn) => turn.steps > 0 and finding.length == meters(turn.steps)
   }
+}
+
+// The turns keep their own lengths, so the second says why they add up to more than the total.
+fn describe_turn(survey: Survey, turn: DoubleBack) -> List<Text> {
+  (before, station, after) =
+    (turn.before.kind.label, turn.station.kind.label, turn.after.kind.label)
+  var details: List<Text> = ["{station} isn't on the way from {before} to {after}"]
+  overlap = survey.double_backs.sum(it => it.steps) - survey.score.doubled_back
+  if turn.station.kind == :sterilize and overlap > 0 {
+    details.push("{meters(overlap)} is also counted at Pack")
+  }
+
+  details
 }
 
 fn describe_meeting(meeting: Meeting) -> Text {
