@@ -16,9 +16,6 @@ experimental, and it has only been tried in Chromium.
   to the entrance. If a partition parts its two ends, that can be longer, such as 7.2 m for 4.2 m.
 - **Should swaps be advised while some routes are missing?** They are, once one tray has a route.
   The warnings are only beside the main plan, so the printed sheet of swaps doesn't have them.
-- **Should an old plan outlast a reload?** Only Undo brings back what **Start from** or **Open**
-  replaced, or the partitions and plumbing that a smaller floor dropped. A reload clears Undo, and
-  so does a change in another tab. A browser that's killed can also lose its last minute of saves.
 
 ## Using it
 
@@ -30,6 +27,9 @@ experimental, and it has only been tried in Chromium.
   your plan, above a table of all six. **Print** puts all of that on paper.
 - The plan is saved in the browser. **Download** and **Open** carry it to another. If a tab has
   missed another's work, it drops your next change, shows the newer plan and says so.
+- When **Start from** or **Open** replaces a plan of your own with a different one, yours is kept in
+  the browser, and **Start from** offers it as "My previous plan". Only the latest is kept, and
+  never an unchanged example or the unchanged empty floor.
 - A station that's put on a worktop faces as the worktop did, or else turns to a free side.
 - With keys, Tab reaches each piece, the arrows move it, R turns it and Delete removes it. M, P and W
   pick a tool, which the arrows aim and Enter uses. Escape lets go, and Ctrl+Z undoes.
@@ -90,6 +90,7 @@ people use it from, and how a number of steps is written in meters.
 - That the same floor gets the same swaps in the same order, and the same letters, names, warnings
   and picture. Random floors are redrawn in random orders and compared.
 - What each drag, key and button does to the plan, saving and undo, and all the wording.
+- That the last plan of yours that was replaced comes back, after random steps and a reload.
 
 ## What the brief left open
 
@@ -124,6 +125,14 @@ people use it from, and how a number of steps is written in meters.
   own square is marked. You may drag one off the plumbing yourself, and the page then warns you.
 - Swaps are ranked by stations without water, then shared floor plus doubling back, then the number
   of conflicts, and then the distance that trays are carried.
+- A plan is unchanged if it's the same floor with the same chairs' numbers. So an empty floor that
+  you've resized is a plan of your own.
+- Choosing "My previous plan" keeps the plan that it replaces in turn. Undo and Redo never change
+  which plan is kept, so if you undo that choice, it's Redo that brings the older plan back.
+- If the browser has room to save the new plan but not to keep yours as well, yours isn't replaced,
+  and the page says so.
+- A reload clears Undo, and so does a change in another tab. A browser that's killed can lose its
+  last minute of saves.
 
 ## The code
 

@@ -166,5 +166,4 @@ pub fn redo() {
 pub fn adopt(plan: Plan) -> ignorable Bool {
   choose_tool(:move)
   office.commit(plan)
-  office.current == plan
 }

@@ -18,6 +18,10 @@ pub fn Example.plan(self) -> Plan {
   }
 }
 
+pub fn is_example(plan: Plan) -> Bool {
+  Example.all.any(example => plan.looks_like(example.plan()))
+}
+
 const room = Room { columns: 20, rows: 8 }
 
 // One corridor serves everyone, and the counter's stations are out of order.

@@ -128,6 +128,11 @@ pub fn Plan.sorted(self) -> Plan {
   }
 }
 
+// The dentist can't tell the two apart: they're the same floor, with the same chairs' numbers.
+pub fn Plan.looks_like(self, other: Plan) -> Bool {
+  @sorted() == other.sorted() and @chairs() == other.chairs()
+}
+
 fn by_corner(pieces: [Piece]) -> List<Piece> { pieces.sorted_by(piece => piece.corner) }
 
 fn in_order<T: Key + Copy + Ordered>(items: Set<T>) -> Set<T> { Set.of(items.keys().sorted()) }

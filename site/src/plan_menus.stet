@@ -6,7 +6,7 @@ import uploads
 import widgets/menus
 import widgets/toasts
 import ./editor
-import ./examples { Example }
+import ./examples { Example, is_example }
 import ./grid { meters }
 import ./office
 import ./plan { Columns, Plan, Room, Rows, least_columns, least_rows, most_columns, most_rows }
@@ -18,14 +18,29 @@ pub view ExampleMenu() {
     for example in Example.all {
       <menus.MenuItem on.click={replace_plan(example.plan())}>{example.label}</menus.MenuItem>
     }
+    if office.has_previous {
+      <menus.MenuItem on.click={replace_plan(office.read_previous() else return)}>
+        "My previous plan"
+      </menus.MenuItem>
+    }
   </menus.Menu>
 }
 
 fn replace_plan(plan: Plan) {
-  is_different = plan != office.current
-  if editor.adopt(plan) and is_different {
-    toasts.show("Your plan has been replaced. Undo brings it back.")
+  replaced = copy office.current
+  if not editor.adopt(plan) or plan == replaced { return }
+
+  is_worth_keeping = not is_example(replaced) and not replaced.looks_like(plan)
+  if is_worth_keeping and not office.keep_as_previous(replaced) {
+    editor.undo()
+    toasts.show(
+      "This browser has no room to keep your plan, so it hasn't been replaced.",
+      kind: :error,
+    )
+    return
   }
+
+  toasts.show("Your plan has been replaced. Undo brings it back.")
 }
 
 pub view SizePopover() {
