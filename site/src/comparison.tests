@@ -1,5 +1,5 @@
 import test_tabs { css, open_tab }
-import ./acting { open_plan, totals }
+import ./acting { drag, open_plan, press_at, totals }
 import ./examples { Example }
 import ./grid { square }
 
@@ -77,4 +77,28 @@ test "a swap that brings the washing station to water shows one dry station fewe
   expect tab.texts(css(".layout dl > :nth-child(5) dt")) == List.filled(3, "Stations without water")
   expect tab.texts(css(".layout dl > :nth-child(5) .value")) == ["1", "0", "1"]
   expect tab.texts(css(".layout:nth-child(2) dl > :nth-child(5) .change")) == ["−1"]
+}
+
+const caution = "Some routes can't be walked, so these figures may look better than the floor is."
+
+test "a chair that's walled in is named above the layouts, on screen and in print" {
+  tab = open_tab("/")
+  warning = css("#swaps .alert")
+  expect tab.count(warning) == 0
+  tab.click("Partition")
+  drag(tab, (15.0, 5.0), (19.9, 5.0))
+  expect tab.texts(css(".verdict")) == ["Yes. The best is to swap Pack and Sterilize."]
+  expect tab.texts(css(".layout:first-child .value")) == ["3", "3.6 m", "1.2 m", "30.0 m"]
+  for is_printing in [true, false] {
+    tab.set_printing(is_printing)
+    expect tab.texts(warning) == ["{caution} Chair 3's tray and visitor are left out."]
+    expect tab.bounding_box(warning).y < tab.bounding_box(css(".layouts")).y
+  }
+
+  tab.click("Undo")
+  expect tab.count(warning) == 0
+  tab.click("Move")
+  press_at(tab, 0.5, 4.5)
+  tab.click("Remove")
+  expect tab.texts(warning) == ["{caution} The visitors of Chairs 1, 2 and 3 are left out."]
 }
