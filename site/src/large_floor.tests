@@ -6,8 +6,9 @@ import ./acting { open_plan, totals }
 import ./grid { edge, meters, square }
 import ./piece { Kind, Piece, stations }
 import ./plan { Plan, Room }
+import ./routes { Route }
 import ./shapes
-import ./sketch { crowded_plan }
+import ./sketch { crowded_plan, obstructed_plan }
 import ./survey { Score, survey }
 
 with test_tabs
@@ -119,6 +120,41 @@ test "each layout that's printed is drawn with its own routes and conflicts" {
       line = shapes.lane_path(leg.flow, leg.squares)
       expect tab.count(css("{card} .lane.{leg.flow.name} .line[d='{line}']")) > 0
     }
+  }
+}
+
+// The numbers in the warning's sentences about one kind of route.
+fn chairs_named(warning: Str, route: Str) -> List<Int> {
+  sentences = warning.split('.').list().filter(sentence => sentence.contains(route))
+  sentences.join(" ")
+    .replace("'", " ")
+    .replace(",", " ")
+    .words()
+    .list()
+    .filter_map(word => word.to_int())
+    .sorted()
+}
+
+fn chairs_without(plan: Plan, routes: [Route]) -> List<Int> {
+  plan.chairs()
+    .filter(chair => routes.all(route => route.chair != chair))
+    .filter_map(chair => plan.chair_number(chair))
+}
+
+test "whenever swaps are shown, the warning names just the routes that each layout lacks" {
+  set_time_limit(120s)
+  plan = obstructed_plan(u32(each(0..10)))
+  tab = open_plan(plan)
+  warning = tab.texts(css("#swaps .alert")).join(" ")
+  if tab.count(css(".layout, table")) == 0 {
+    expect warning == ""
+    return
+  }
+
+  for layout in [plan] + swaps_by_hand(plan).map(tried => copy tried.plan) {
+    routes = survey(layout).routes
+    expect chairs_named(warning, "tray") == chairs_without(plan, routes.trays)
+    expect chairs_named(warning, "visitor") == chairs_without(plan, routes.visits)
   }
 }
 

@@ -116,6 +116,18 @@ pub fn crowded_plan(seed: u32) -> Plan {
   plan
 }
 
+// A crowded floor where partitions keep the trays from some chairs, and the visitors from some.
+pub fn obstructed_plan(seed: u32) -> Plan {
+  var dice = random.new(seed), plan = crowded_plan(seed)
+  for chair in copy plan.chairs() {
+    var spots = if dice.below(3) == 0 { chair.visitor_spots() } else { [] }
+    if dice.below(3) == 0 { spots.push(chair.tray_spot()) }
+    for spot in spots { plan.add_partition(edge(spot.stand, spot.reach)) }
+  }
+
+  plan
+}
+
 // The same floor, with its pieces, partitions and plumbing drawn in a random order.
 pub fn redrawn(plan: Plan, seed: u32) -> Plan {
   var dice = random.new(seed)

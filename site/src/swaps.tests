@@ -113,7 +113,10 @@ test "a swap is ruled out only for water, and never loses a route" (seed: u32) {
   }
 
   for tried in trials.suggestions {
-    expect tried.survey.routes.trays.size == before.routes.trays.size
+    // So one warning of missing routes is true of all the layouts.
+    after = tried.survey.routes
+    expect after.trays.map(route => route.chair) == before.routes.trays.map(route => route.chair)
+    expect after.visits.map(route => route.chair) == before.routes.visits.map(route => route.chair)
     expect tried.survey.score.dry_stations <= before.score.dry_stations
   }
 }
