@@ -14,8 +14,6 @@ experimental, and it has only been tried in Chromium.
 
 - **Should a visitor's whole way be the shortest?** They call at the end of the desk that's nearer
   to the entrance. If a partition parts its two ends, that can be longer, such as 7.2 m for 4.2 m.
-- **Should swaps be advised while some routes are missing?** They are, once one tray has a route.
-  The warnings are only beside the main plan, so the printed sheet of swaps doesn't have them.
 
 ## Using it
 
@@ -25,6 +23,8 @@ experimental, and it has only been tried in Chromium.
   Going over either again takes it away.
 - Each conflict has a letter on the plan and in the list. Below, the two best swaps stand beside
   your plan, above a table of all six. **Print** puts all of that on paper.
+- Swaps are advised once one tray has a route. If any chair lacks its tray's or its visitor's route,
+  a warning above the layouts names the chair and what's left out, on screen and on the same sheet.
 - The plan is saved in the browser. **Download** and **Open** carry it to another. If a tab has
   missed another's work, it drops your next change, shows the newer plan and says so.
 - When **Start from** or **Open** replaces a plan of your own with a different one, yours is kept in
@@ -59,7 +59,8 @@ layout too, since it's claimed of every `Survey`. (`survey.stet`)
 - The other totals are those of these routes and conflicts. The list of findings has each conflict
   and turn once, with its whole length. (`survey.stet`, `wording.stet`)
 - There's always a warning if there's no chair, if a chair lacks a route, or if a station lacks its
-  water. (`wording.stet`)
+  water. There's a warning for the swaps just when a chair of your plan lacks a route.
+  (`wording.stet`)
 - Each of the six swaps is tried once. A suggestion is your plan with just those two stations
   swapped, and in it a station that needs water either stays where it was or lands on plumbing. A
   swap is ruled out only for that, or for a missing station, and the reason is true. The suggestions
@@ -84,6 +85,8 @@ people use it from, and how a number of steps is written in meters.
   example, and for four floors with up to eight chairs.
 - That Sterilize's entry says how much is also counted at Pack, where the total is less than the
   turns' sum. Along straight counters, the total is also compared with a count of retraced steps.
+- That the swaps' warning is shown, names the right chairs and routes for every layout, and fits on
+  one A4 sheet with their figures.
 - That nothing panics, on random floors and on a corridor that winds through the largest one.
 - Which of several equally short walks is taken, and which kinds of traffic a conflict's entry names
   and how far each pair goes together. Both are compared with slow models on random floors.

@@ -1,3 +1,5 @@
+.alert { max-width: none; }
+
 .layouts { display: grid; grid-template-columns: repeat(3, minmax(0, 1fr)); gap: 1rem; }
 .layout { display: grid; gap: 0.9rem; align-content: start; padding: 1rem; break-inside: avoid; }
 
@@ -35,4 +37,7 @@ dd { margin: 0; }
 @media print {
   #swaps { break-before: page; }
   .layout { gap: 0.6rem; padding: 0.7rem; }
+
+  /* A deep floor mustn't push the figures onto a sheet that doesn't have their warning. */
+  .alert + .layouts :global(.drawing) { max-height: 58mm; }
 }

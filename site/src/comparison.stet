@@ -24,6 +24,9 @@ pub view Comparison() {
       <p class="verdict">{summary(@as_drawn, @trials)}</p>
     </hgroup>
     if not @as_drawn.routes.trays.is_empty() {
+      if wording.describe_gaps(@as_drawn) is some(warning) {
+        <p class="alert warning">{warning}</p>
+      }
       <div class="layouts">
         <Layout title="As drawn" layout={@as_drawn}><span class="badge">"Your plan"</span></Layout>
         for suggestion in @trials.suggestions[..min(best_shown, @trials.suggestions.size)]

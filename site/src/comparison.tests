@@ -2,6 +2,8 @@ import test_tabs { css, open_tab }
 import ./acting { drag, open_plan, press_at, totals }
 import ./examples { Example }
 import ./grid { square }
+import ./piece { Piece, stations }
+import ./plan { Plan, Room }
 
 with test_tabs
 
@@ -101,4 +103,20 @@ test "a chair that's walled in is named above the layouts, on screen and in prin
   press_at(tab, 0.5, 4.5)
   tab.click("Remove")
   expect tab.texts(warning) == ["{caution} The visitors of Chairs 1, 2 and 3 are left out."]
+}
+
+test "the warning and all the swaps' figures fit on one sheet, whatever the floor's shape" {
+  set_time_limit(120s)
+  (columns, rows) = each((6, 14), (12, 10), (30, 14))
+  var plan = Plan(Room { columns, rows })
+  for x, kind in stations { plan.put(Piece { kind, corner: square(x, 0) }) }
+  for y in 2..rows - 2 by 3 {
+    for x in 0..columns - 1 by 2 { plan.put(Piece { kind: :chair, corner: square(x, y) }) }
+  }
+
+  // A4 on its side has room for 277 by 190 mm.
+  tab = open_plan(plan)
+  tab.resize(1046, 718)
+  tab.set_printing(true)
+  expect tab.is_visible(css("#swaps .alert")) and tab.bounding_box(css("#swaps")).height < 718.0
 }

@@ -72,13 +72,17 @@ pub proof fn same_floor_same_survey(a: Plan, b: Plan) {
 // There are chairs, each has both of its routes, and no station is without the water that it needs.
 pub spec fn is_working(survey: Survey) -> Bool {
   not survey.plan.lacks(:chair)
-    and (every piece in survey.plan.pieces {
-      not survey.plan.lacks_water(piece)
-        and (if piece.kind == :chair {
-          (any route in survey.routes.trays { route.chair == piece })
-            and (any route in survey.routes.visits { route.chair == piece })
-        })
-    })
+    and has_every_route(survey)
+    and (every piece in survey.plan.pieces { not survey.plan.lacks_water(piece) })
+}
+
+pub spec fn has_every_route(survey: Survey) -> Bool {
+  every piece in survey.plan.pieces {
+    if piece.kind == :chair {
+      (any route in survey.routes.trays { route.chair == piece })
+        and (any route in survey.routes.visits { route.chair == piece })
+    }
+  }
 }
 
 pub proof fn works_unless_stopped(survey: Survey) {

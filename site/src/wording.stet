@@ -5,7 +5,7 @@ import ./grid { Square, meters }
 import ./piece { Piece }
 import ./plan { Plan, Refusal, SwapRefusal }
 import ./routes { Problem }
-import ./survey { Survey, is_working, works_unless_stopped }
+import ./survey { Survey, has_every_route, is_working, works_unless_stopped }
 import ./swaps { Swap }
 
 // A short name, such as "Chair 2" or "Wash".
@@ -156,6 +156,35 @@ fn describe_problem(plan: Plan, problem: Problem) -> Text? {
     :no_room_for_visitors(piece) => "Visitors have nowhere to stand at {phrase_for(plan, piece)}."
     :no_way(from, to) => "There's no way from {phrase_for(plan, from)} to {phrase_for(plan, to)}."
   }
+}
+
+// The routes that a chair can lack, with the words for one such chair and for several.
+table Gap | has_tray: Bool | has_visitor: Bool | one: Str               | several: Str {
+  both    | false          | false             | "tray and visitor are" | "trays and visitors"
+  tray    | false          | true              | "tray is"              | "trays"
+  visitor | true           | false             | "visitor is"           | "visitors"
+}
+
+// The warning that goes with the swaps' figures. Swapping two stations opens and closes no way, so
+// the same routes are missing from every layout.
+pub fn describe_gaps(survey: Survey) -> Text? {
+  claim (result is none) == has_every_route(survey)
+
+  sentences = Gap.all.filter_map(gap => describe_gap(survey, gap))
+  if sentences.is_empty() { return none }
+  "Some routes can't be walked, so these figures may look better than the floor is. {sentences.join(" ")}"
+}
+
+fn describe_gap(survey: Survey, gap: Gap) -> Text? {
+  (plan, routes) = (survey.plan, survey.routes)
+  chairs = plan.chairs().filter(
+    chair => routes.trays.any(route => route.chair == chair) == gap.has_tray
+      and routes.visits.any(route => route.chair == chair) == gap.has_visitor
+  )
+  numbers = chairs.map(chair => "{plan.chair_number(chair) else panic("a chair has no number")}")
+  last = try numbers.last()
+  if numbers.size == 1 { return "Chair {last}'s {gap.one} left out." }
+  "The {gap.several} of Chairs {numbers[..numbers.size - 1].join(", ")} and {last} are left out."
 }
 
 expect [0, 25, 26, 27, 52].map(letter) == ["A", "Z", "AA", "AB", "BA"]

@@ -31,3 +31,25 @@ test "the same floor is worded alike, however it was drawn" (seed: u32, order: u
   plan = random_plan(seed)
   expect all_wording(redrawn(plan, order)) == all_wording(plan)
 }
+
+test "chairs that lack the same routes are named together, by the numbers that the dentist sees" {
+  var plan = sketch([
+    "WPZS..........", "..............", "C.C.C.C.C.C...", "..............", "..............",
+    ".............E",
+  ])
+  expect describe_gaps(survey(plan)) is none
+
+  // The chair on the left becomes chair 6.
+  first = plan.chairs()[0]
+  plan.remove(try plan.pieces.find(first))
+  plan.put(first)
+  chairs = plan.chairs()
+  var blocked = [0, 2, 4, 5].map(index => chairs[index].tray_spot())
+  for index in [1, 2, 5] { blocked += chairs[index].visitor_spots() }
+  for spot in blocked { plan.add_partition(edge(spot.stand, spot.reach)) }
+  expect (try describe_gaps(survey(plan))).split_text(". ").list()[1..] == [
+    "The trays and visitors of Chairs 3 and 6 are left out",
+    "The trays of Chairs 1 and 5 are left out",
+    "Chair 2's visitor is left out.",
+  ]
+}
