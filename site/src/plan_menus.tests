@@ -1,5 +1,6 @@
-import test_tabs { css, open_tab }
-import ./acting { press_at, totals }
+import test_tabs { css, open_tab, wait }
+import ./acting { drag, open_plan, press_at, totals }
+import ./examples { Example }
 
 with test_tabs
 
@@ -42,6 +43,26 @@ test "the floor grows, but doesn't shrink past a piece" {
   tab.click("Less width")
   expect tab.is_visible("The bench is in the way.")
   expect tab.texts(css(".measure")) == ["12.6 m", "4.8 m"]
+}
+
+test "a smaller floor says what it has removed, and one Undo brings it all back" {
+  tab = open_plan(Example.empty_floor.plan())
+  tab.click("Plumbing")
+  press_at(tab, 19.5, 0.5)
+  tab.click("Partition")
+  drag(tab, (17.0, 3.0), (19.9, 3.0))
+  tab.click("Floor size")
+  tab.click("Less length")
+  expect tab.texts(css(".measure")) == ["11.4 m", "4.8 m"]
+  expect tab.is_visible("Partitions and plumbing were removed. Undo brings them back.")
+
+  tab.click("Undo")
+  expect tab.texts(css(".measure")) == ["12.0 m", "4.8 m"]
+  expect tab.count(css(".board .plumbing")) == 1 and tab.count(css(".board .partition")) == 3
+  wait(10s)
+  tab.click("Floor size")
+  tab.click("Less width")
+  expect tab.texts(css(".measure")) == ["12.0 m", "4.2 m"] and tab.count(css(".toast")) == 0
 }
 
 test "a downloaded plan opens in another browser, and a file that isn't one changes nothing" {
