@@ -1,6 +1,8 @@
 import test_tabs { css, open_tab, wait }
 import ./acting { drag, open_plan, press_at, totals }
 import ./examples { Example }
+import ./grid { edge, square }
+import ./piece { Piece }
 
 with test_tabs
 
@@ -63,6 +65,28 @@ test "a smaller floor says what it has removed, and one Undo brings it all back"
   tab.click("Floor size")
   tab.click("Less width")
   expect tab.texts(css(".measure")) == ["12.0 m", "4.2 m"] and tab.count(css(".toast")) == 0
+}
+
+test "any change of size tells of just the kinds of thing that have left the plan" {
+  set_time_limit(120s)
+  var plan = Plan(Room { columns: 8, rows: 5 })
+
+  // One of each is safe. The other partition is along the last column, or across the last row.
+  plan.add_plumbing(square(0, 0))
+  plan.add_partition(edge(square(0, 0), square(1, 0)))
+  plan.add_plumbing(each(square(7, 1), square(1, 4)))
+  plan.add_partition(each(edge(square(6, 2), square(7, 2)), edge(square(2, 4), square(3, 4))))
+  if each(false, true) { plan.put(Piece { kind: :worktop, corner: square(7, 4) }) }
+
+  tab = open_plan(plan)
+  tab.click("Floor size")
+  tab.click(each("Less length", "Less width", "More length", "More width"))
+  said = tab.texts(css(".toast")).join(" ").lower_ascii()
+  lost_partitions = tab.count(css(".board .partition")) < 2
+  lost_plumbing = tab.count(css(".board .plumbing")) < 2
+  expect said.contains("partitions") == lost_partitions
+    and said.contains("plumbing") == lost_plumbing
+  expect said.contains("undo brings") == (lost_partitions or lost_plumbing)
 }
 
 test "a downloaded plan opens in another browser, and a file that isn't one changes nothing" {
