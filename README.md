@@ -30,6 +30,8 @@ experimental, and it has only been tried in Chromium.
 - When **Start from** or **Open** replaces a plan of your own with a different one, yours is kept in
   the browser, and **Start from** offers it as "My previous plan". Only the latest is kept, and
   never an unchanged example or the unchanged empty floor.
+- A smaller floor drops the partitions and plumbing that no longer fit. The page says so at once,
+  and Undo brings them back.
 - A station that's put on a worktop faces as the worktop did, or else turns to a free side.
 - With keys, Tab reaches each piece, the arrows move it, R turns it and Delete removes it. M, P and W
   pick a tool, which the arrows aim and Enter uses. Escape lets go, and Ctrl+Z undoes.

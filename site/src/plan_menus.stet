@@ -63,7 +63,8 @@ view SizeFields() {
     }
 
     @complaint = ""
-    editor.adopt(plan)
+    losses = wording.describe_losses(office.current, plan)
+    if editor.adopt(plan) and losses is some(notice) { toasts.show(notice, kind: :warning) }
   }
 
   <div class="stack">

@@ -198,6 +198,18 @@ pub fn describe_refusal(refusal: Refusal) -> Text {
   }
 }
 
+// What a change of size has dropped, if anything.
+pub fn describe_losses(before: Plan, after: Plan) -> Text? {
+  lost_partitions = before.partitions.any(line => not after.partitions.has(line))
+  lost_plumbing = before.plumbing.any(square => not after.plumbing.has(square))
+  match (lost_partitions, lost_plumbing) {
+    (true, true) => "Partitions and plumbing were removed. Undo brings them back."
+    (true, false) => "Partitions were removed. Undo brings them back."
+    (false, true) => "Plumbing was removed. Undo brings it back."
+    (false, false) => none
+  }
+}
+
 pub fn name_of_swap(swap: Swap) -> Text { "{swap.first.label} and {swap.second.label}" }
 
 pub fn describe_swap_refusal(refusal: SwapRefusal) -> Text {
