@@ -54,6 +54,15 @@ test "a piece can be moved, turned and removed without a pointer" {
   expect tab.texts(css(".board .chair-number")) == ["1", "2"] and not tab.is_visible("Remove")
 }
 
+test "the arrows still move the focused piece after Undo and Redo by key" {
+  tab = open_tab("/")
+  tab.focus(first_chair)
+  for key in ["right", "ctrl+z", "down"] { tab.press(key) }
+  expect tab.is_visible("Chair 1, column 7, row 2, facing north")
+  for key in ["ctrl+z", "ctrl+shift+z", "right"] { tab.press(key) }
+  expect tab.is_visible("Chair 1, column 8, row 2, facing north")
+}
+
 test "dragging the washing station off the plumbing is allowed, with a warning" {
   tab = open_tab("/")
   drag(tab, (17.5, 0.5), (18.5, 0.5))
