@@ -63,6 +63,39 @@ test "the arrows still move the focused piece after Undo and Redo by key" {
   expect tab.is_visible("Chair 1, column 8, row 2, facing north")
 }
 
+test "whatever is undone or redone by key, just the piece that has the focus is selected" {
+  set_time_limit(120s)
+  tab = open_tab("/")
+
+  // A swap or a removal puts another piece under the focus, and the last worktop's removal none.
+  tab.click("Swap Pack and Store")
+  tab.focus(
+    each(
+      first_chair,
+      "Pack, column 12, row 1, facing south",
+      "Worktop, column 19, row 1, facing south",
+    )
+  )
+  tab.press(each("right", "r", "delete", "escape"))
+  for key in ["ctrl+z", "ctrl+z", "ctrl+z", "ctrl+shift+z", "ctrl+shift+z"] {
+    tab.press(key)
+    expect tab.count(css(".handle:focus[aria-pressed=false]")) == 0
+    expect tab.count(css(".handle[aria-pressed=true]:not(:focus)")) == 0
+  }
+}
+
+test "Undo selects nothing with another tool in hand, or from its button" {
+  tab = open_tab("/")
+  tab.focus(first_chair)
+  for key in ["right", "right"] { tab.press(key) }
+  tab.click("Undo")
+  expect not tab.is_visible("Remove")
+  tab.focus("Chair 1, column 8, row 1, facing north")
+  expect tab.is_visible("Remove")
+  for key in ["p", "ctrl+z"] { tab.press(key) }
+  expect not tab.is_visible("Remove") and tab.is_disabled("Undo")
+}
+
 test "dragging the washing station off the plumbing is allowed, with a warning" {
   tab = open_tab("/")
   drag(tab, (17.5, 0.5), (18.5, 0.5))
