@@ -34,7 +34,8 @@ experimental, and it has only been tried in Chromium.
   and Undo brings them back.
 - A station that's put on a worktop faces as the worktop did, or else turns to a free side.
 - With keys, Tab reaches each piece, the arrows move it, R turns it and Delete removes it. M, P and W
-  pick a tool, which the arrows aim and Enter uses. Escape lets go, and Ctrl+Z undoes.
+  pick a tool, which the arrows aim and Enter uses. Escape lets go, Ctrl+Z undoes and Ctrl+Shift+Z
+  redoes. After either, with Move in hand, the piece that has the focus is selected.
 
 ## The rules
 

@@ -2,7 +2,7 @@ import icons { Icon }
 import widgets/shortcuts { Command }
 import widgets/toasts
 import widgets/tooltips
-import ./board { Board }
+import ./board { Board, select_focused }
 import ./comparison { Comparison }
 import ./drawing { Spotlight }
 import ./editor
@@ -39,6 +39,8 @@ fn run(shortcut: Shortcut) {
     :escape => editor.escape()
     :pick(tool) => editor.choose_tool(tool)
   }
+
+  if shortcut is :undo | :redo { select_focused() }
 }
 
 view Page() {

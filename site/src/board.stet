@@ -5,6 +5,7 @@ import ./editor
 import ./furniture { Furniture }
 import ./gesture { Gesture, Point }
 import ./grid { Direction, meters }
+import ./office
 import ./piece { Piece }
 import ./plan { Room }
 import ./playback { Travelers }
@@ -108,6 +109,13 @@ view Handle(piece: Piece, name: Str, room: Room) {
     on.focus={if editor.gesture is none { editor.select(piece) }}
     on.click={if event.click_count == 0 { editor.select(piece) }}
   ></button>
+}
+
+// A handle keeps the focus while the plan changes under it, and so hears no new focus event.
+pub fn select_focused() {
+  if editor.tool != :move { return }
+  index = Window.find(".handle", "aria-label").find_where(((_, has_focus)) => has_focus) else return
+  editor.select(office.current.pieces.get(index))
 }
 
 fn percent(part: Int, whole: Int) -> F64 { 100.0 * F64(part) / F64(whole) }
