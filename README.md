@@ -6,7 +6,7 @@ of two stations. It runs in the browser with no server. It's written in Stet, wh
 experimental, and it has only been tried in Chromium.
 
     stet run --watch    # serves it at http://127.0.0.1:8080
-    stet test           # runs the tests, some of which need Chromium
+    stet test --scripts # runs the tests, some of which need Chromium
     stet prove          # proves the claims
     stet release        # writes the site to site/dist
 
@@ -22,7 +22,7 @@ experimental, and it has only been tried in Chromium.
 - **Partition** draws along the grid lines, and **Plumbing** marks the squares that have water.
   Going over either again takes it away.
 - Each conflict has a letter on the plan and in the list. Below, the two best swaps stand beside
-  your plan, above a table of all six. **Print** puts all of that on paper.
+  your plan, above a table of all six. **Print** puts all of that on paper, in the light colors.
 - Swaps are advised once one tray has a route. If any chair lacks its tray's or its visitor's route,
   a warning above the layouts names the chair and what's left out, on screen and on the same sheet.
 - The plan is saved in the browser. **Download** and **Open** carry it to another. If a tab has
@@ -90,6 +90,7 @@ people use it from, and how a number of steps is written in meters.
   turns' sum. Along straight counters, the total is also compared with a count of retraced steps.
 - That the swaps' warning is shown, names the right chairs and routes for every layout, and fits on
   one A4 sheet with their figures.
+- That the print view looks the same in dark mode as in light. (`test/print_colors.sh`)
 - That nothing panics, on random floors and on a corridor that winds through the largest one.
 - Which of several equally short walks is taken, and which kinds of traffic a conflict's entry names
   and how far each pair goes together. Both are compared with slow models on random floors.

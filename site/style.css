@@ -31,7 +31,7 @@
 @page { size: A4 landscape; margin: 10mm; }
 
 @media print {
-  :root { --font-size: 11px; --spacing: 3px; font-size: 12px; }
+  :root { color-scheme: light; --font-size: 11px; --spacing: 3px; font-size: 12px; }
   main.flow > section { margin-block: 0; padding-block: 0; border: none; }
   .swap-table td { height: auto; padding-block: 3px; }
   .screen-only { display: none !important; }
