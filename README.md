@@ -10,11 +10,6 @@ experimental, and it has only been tried in Chromium.
     stet prove          # proves the claims
     stet release        # writes the site to site/dist
 
-## Questions for the owner
-
-- **Should a visitor's whole way be the shortest?** They call at the end of the desk that's nearer
-  to the entrance. If a partition parts its two ends, that can be longer, such as 7.2 m for 4.2 m.
-
 ## Using it
 
 - **Drag** a piece, and the routes follow. Drop one station on another to swap them. Select a chair
@@ -99,6 +94,14 @@ people use it from, and how a number of steps is written in meters.
 - What each drag, key and button does to the plan, saving and undo, and all the wording.
 - That the last plan of yours that was replaced comes back, after random steps and a reload.
 
+**Limits.**
+
+- A visitor calls at the free end of the desk that's nearer to the entrance, even if the other end
+  would make the whole way shorter. If a partition parts the two, that can be 7.2 m for 4.2 m.
+- A station that shares a chair's or the sterilizer's square is part of that handover.
+- A reload clears Undo, and so does a change in another tab.
+- A browser that's killed can lose its last minute of saves.
+
 ## What the brief left open
 
 - The floor is a grid of 0.6 m squares, from 3.6 by 1.8 m up to 18 by 8.4 m, and nobody walks
@@ -109,7 +112,7 @@ people use it from, and how a number of steps is written in meters.
 - Only different kinds of traffic conflict. A stretch is one conflict even if all three kinds use
   it, and its entry says how far each pair goes together. A used tray that ends where a clean one
   begins is a handover, and isn't a conflict unless someone else comes through that square.
-  That's only so at a chair and at the sterilizer, though another station may share their square.
+  That's only so at a chair and at the sterilizer.
 - The floor can't say which of several equally short walks someone takes, so one rule does. All the
   visitors are traced first, and then the trays. Both go by where each chair's top left square is,
   from left to right, and from top to bottom within a column. Each leg takes the shortest walk that
@@ -126,8 +129,6 @@ people use it from, and how a number of steps is written in meters.
   the left, and then to the upper one.
 - The counter doubles back at a station that's on no shortest walk between its two neighbors in the
   sequence. The length is half of the extra walk, which is how far the tray is carried back.
-- A visitor stops on the free side of the desk that's nearest to the entrance, even if the other
-  side would make the whole way to the chair shorter.
 - Washing always needs water, and the sterilizer does if you say so. A station has water when its
   own square is marked. You may drag one off the plumbing yourself, and the page then warns you.
 - Swaps are ranked by stations without water, then shared floor plus doubling back, then the number
@@ -138,8 +139,6 @@ people use it from, and how a number of steps is written in meters.
   which plan is kept, so if you undo that choice, it's Redo that brings the older plan back.
 - If the browser has room to save the new plan but not to keep yours as well, yours isn't replaced,
   and the page says so.
-- A reload clears Undo, and so does a change in another tab. A browser that's killed can lose its
-  last minute of saves.
 
 ## The code
 
