@@ -1,9 +1,9 @@
 # Clean and Used Instrument Routes
 
 A planner for a small dental office. It traces used trays, clean trays and visitors across the
-floor, marks where they meet and where the sterilizing counter doubles back, and tests every swap
-of two stations. It runs in the browser with no server. It's written in Stet, whose pages are
-experimental, and it has only been tried in Chromium.
+floor, marks where they meet and where the sterilizing counter doubles back, tests every swap of
+two stations, and finds the best way to arrange the whole counter. It runs in the browser with no
+server. It's written in Stet, whose pages are experimental, and it has only been tried in Chromium.
 
     stet run --watch    # serves it at http://127.0.0.1:8080
     stet test --scripts # runs the tests, some of which need Chromium
@@ -20,6 +20,11 @@ experimental, and it has only been tried in Chromium.
   your plan, above a table of all six. **Print** puts all of that on paper, in the light colors.
 - Swaps are advised once one tray has a route. If any chair lacks its tray's or its visitor's route,
   a warning above the layouts names the chair and what's left out, on screen and on the same sheet.
+- **Find the best counter** tries every allowed arrangement, shows its progress and can be stopped.
+  If the best beats yours, its card takes the second swap's place. Any change to the plan ends the
+  search and removes its result, and undoing that change doesn't bring it back.
+- **Pin** a selected station, and no swap or arrangement moves it. You can still move it by hand,
+  and its pin goes with it. Removing it removes its pin. Pins are part of the plan.
 - The plan is saved in the browser. **Download** and **Open** carry it to another. If a tab has
   missed another's work, it drops your next change, shows the newer plan and says so.
 - When **Start from** or **Open** replaces a plan of your own with a different one, yours is kept in
@@ -28,9 +33,26 @@ experimental, and it has only been tried in Chromium.
 - A smaller floor drops the partitions and plumbing that no longer fit. The page says so at once,
   and Undo brings them back.
 - A station that's put on a worktop faces as the worktop did, or else turns to a free side.
-- With keys, Tab reaches each piece, the arrows move it, R turns it and Delete removes it. M, P and W
-  pick a tool, which the arrows aim and Enter uses. Escape lets go, Ctrl+Z undoes and Ctrl+Shift+Z
-  redoes. After either, with Move in hand, the piece that has the focus is selected.
+- With keys, Tab reaches each piece, the arrows move it, R turns it, F pins or unpins a station and
+  Delete removes it. M, P and W pick a tool, which the arrows aim and Enter uses. Escape lets go,
+  Ctrl+Z undoes and Ctrl+Shift+Z redoes. After either, with Move in hand, the piece that has the
+  focus is selected.
+
+## The best counter
+
+- **The counter** is the four stations, and each worktop that's joined to one, side by side with no
+  partition between, directly or through other worktops. Its squares are the places for stations.
+- A station faces as the piece in its place did. If that side can't be reached on foot from the
+  front of Wash, it takes the first of north, east, south and west that can. A worktop with no such
+  side isn't a place, but still joins its neighbors.
+- **An arrangement** puts the stations on four places, with worktops on the rest, and changes nothing
+  else. A pinned station stays where it is, and one that needs water stays or lands on plumbing.
+  Your own arrangement counts as one.
+- **The best** is ranked as swaps are. A tie goes to the fewest stations moved, then to Wash furthest
+  left, then highest, and then likewise for Pack, Sterilize and Store.
+- With more than 12 places, pinned ones included, the button says that the counter is too long.
+- If a swap has several reasons to be ruled out, the table gives a pin before water, and the earlier
+  station in the sequence first.
 
 ## The rules
 
@@ -133,8 +155,8 @@ people use it from, and how a number of steps is written in meters.
   own square is marked. You may drag one off the plumbing yourself, and the page then warns you.
 - Swaps are ranked by stations without water, then shared floor plus doubling back, then the number
   of conflicts, and then the distance that trays are carried.
-- A plan is unchanged if it's the same floor with the same chairs' numbers. So an empty floor that
-  you've resized is a plan of your own.
+- A plan is unchanged if it's the same floor with the same pins and chairs' numbers. So an empty
+  floor that you've resized is a plan of your own, and so is an example with a pin.
 - Choosing "My previous plan" keeps the plan that it replaces in turn. Undo and Redo never change
   which plan is kept, so if you undo that choice, it's Redo that brings the older plan back.
 - If the browser has room to save the new plan but not to keep yours as well, yours isn't replaced,
