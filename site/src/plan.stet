@@ -2,7 +2,7 @@
 import json { Json }
 import ./floor { Floor }
 import ./grid { Edge, Square, square }
-import ./piece { Kind, Piece, Spot }
+import ./piece { Kind, Piece, Spot, stations }
 
 pub const least_columns = 6
 pub const most_columns = 30
@@ -51,6 +51,8 @@ pub type Plan {
   pub readonly plumbing: Set<Square> = Set(),
   // Some sterilizers are fed from the mains, and others are filled by hand.
   pub readonly is_sterilizer_plumbed: Bool = false,
+  // The stations that are already fitted, which no advice may move.
+  pub readonly pins: Set<Kind> = Set(),
 }
   claim every piece in @pieces { @room.holds(piece) }
   // allow(slow-guard): Pieces don't overlap, so the size of the room limits their number.
@@ -62,6 +64,10 @@ pub type Plan {
     @room.has_edge(partition) and (every piece in @pieces { not piece.is_cut_by(partition) })
   }
   claim every square in @plumbing { @room.has(square) }
+  // allow(slow-guard): There are only four stations to pin.
+  claim every kind in @pins {
+    kind.is_station() and (any piece in @pieces { piece.kind == kind })
+  }
 
 pub Plan is Json
 
@@ -113,6 +119,7 @@ pub spec fn is_same_floor(a: Plan, b: Plan) -> Bool {
     and a.partitions == b.partitions
     and a.plumbing == b.plumbing
     and a.is_sterilizer_plumbed == b.is_sterilizer_plumbed
+    and a.pins == b.pins
 }
 
 // The same floor with everything listed from left to right, which leaves no trace of how it was
@@ -125,6 +132,7 @@ pub fn Plan.sorted(self) -> Plan {
     pieces: by_corner(@pieces),
     partitions: in_order(@partitions),
     plumbing: in_order(@plumbing),
+    pins: in_sequence(@pins),
   }
 }
 
@@ -137,6 +145,8 @@ fn by_corner(pieces: [Piece]) -> List<Piece> { pieces.sorted_by(piece => piece.c
 
 fn in_order<T: Key + Copy + Ordered>(items: Set<T>) -> Set<T> { Set.of(items.keys().sorted()) }
 
+fn in_sequence(pins: Set<Kind>) -> Set<Kind> { Set.of(stations.filter(kind => pins.has(kind))) }
+
 pub proof fn same_floor_sorts_alike(a: Plan, b: Plan) {
   require is_same_floor(a, b)
   claim identical(a.sorted(), b.sorted())
@@ -148,6 +158,7 @@ pub proof fn same_floor_sorts_alike(a: Plan, b: Plan) {
   permutation_sorted(by_corner(a.pieces), by_corner(b.pieces), (x, y) => x.corner < y.corner)
   equal_sets_sort_alike(a.partitions, b.partitions)
   equal_sets_sort_alike(a.plumbing, b.plumbing)
+  prove stations.filter(kind => a.pins.has(kind)) == stations.filter(kind => b.pins.has(kind))
 }
 
 proof fn equal_sets_sort_alike<T: Key + Copy + Ordered>(a: Set<T>, b: Set<T>) {
@@ -223,6 +234,10 @@ spec fn Plan.is_partitioned(self, a: Square, b: Square) -> Bool {
 
 // Puts a piece on the floor, either as a new one or in place of the one at `replacing`.
 pub fn Plan.put(edit self, piece: Piece, replacing: Size? = none) {
+  require if replacing is some(index) {
+    @pieces[index].kind == piece.kind or not @pins.has(@pieces[index].kind)
+  }
+
   claim if fails { identical(self, old self) }
   claim identical(self, Plan { ..old self, pieces: @pieces })
   claim if succeeds {
@@ -254,7 +269,7 @@ pub fn Plan.put(edit self, piece: Piece, replacing: Size? = none) {
 }
 
 // Two parts of the counter change places. This is the dentist's own move, so unlike `swap` it lets
-// her take a station off the plumbing.
+// her move a pinned station, or take one off the plumbing.
 pub fn Plan.exchange(edit self, first: Size, second: Size) {
   require first < @pieces.size and second < @pieces.size
   require @pieces[first].kind.is_counter() and @pieces[second].kind.is_counter()
@@ -264,7 +279,16 @@ pub fn Plan.exchange(edit self, first: Size, second: Size) {
   @pieces[second] = Piece { ..a, kind: b.kind }
 }
 
-pub fn Plan.remove(edit self, index: Size) { _ = @pieces.remove(index) }
+pub fn Plan.remove(edit self, index: Size) {
+  removed = @pieces.remove(index)
+  _ = @pins.swap_remove(removed.kind)
+}
+
+// Pins a station, or takes its pin away. No other piece can have one.
+pub fn Plan.toggle_pin(edit self, index: Size) {
+  kind = @pieces[index].kind
+  if @pins.has(kind) { _ = @pins.swap_remove(kind) } else if kind.is_station() { @pins.add(kind) }
+}
 
 // A partition can't stand on the outer wall, or run through the middle of a piece.
 pub fn Plan.can_partition(self, line: Edge) -> Bool {
@@ -315,6 +339,10 @@ pub fn Plan.swap(edit self, first: Kind, second: Kind) {
     if @needs_water(piece.kind) { (old @pieces).has(piece) or @plumbing.has(piece.corner) }
   }
 
+  for kind in [first, second] {
+    if @pins.has(kind) { fail SwapRefusal.pinned(kind) }
+  }
+
   for (moving, target) in [(first, second), (second, first)] {
     place = @find(target) else fail SwapRefusal.missing(target)
     if @needs_water(moving) and not @plumbing.has(place.corner) {
@@ -325,7 +353,7 @@ pub fn Plan.swap(edit self, first: Kind, second: Kind) {
   @pieces = @pieces.map(piece => Piece { ..piece, kind: exchanged(piece.kind, first, second) })
 }
 
-pub type SwapRefusal = missing(Kind) | would_be_dry(Kind)
+pub type SwapRefusal = pinned(Kind) | missing(Kind) | would_be_dry(Kind)
 
 fn exchanged(kind: Kind, first: Kind, second: Kind) -> Kind {
   if kind == first { second } else if kind == second { first } else { kind }

@@ -1,4 +1,5 @@
 import ./grid { edge }
+import ./sketch { sketch, with_pins }
 
 const chair = Piece { kind: :chair, corner: square(1, 0) }
 
@@ -92,6 +93,32 @@ test "a file is refused if it breaks any of a plan's rules" {
     file_with(partitions: [Edge { first: right, second: left }]),
     file_with(plumbing: [square(8, 3)]),
     good.replace(`"columns":8`, `"columns":31`),
+    good.replace(`"room"`, `"pins":["pack"],"room"`),
+    good.replace(`"room"`, `"pins":["chair"],"room"`),
   )
   expect json.try_decode<Plan>(bad) is none
+}
+
+test "a file from before there were pins opens with none, and a newer one keeps them" {
+  older = try json.try_decode<Plan>(file_with())
+  expect older.pins.is_empty()
+  expect json.try_decode<Plan>(json.encode(with_pins(older, [:wash])))?.pins == Set.of([Kind.wash])
+}
+
+test "only a station takes a pin, which moves with it and goes when it's removed" {
+  var plan = with_pins(sketch(["WP#C..", "......", "......"]), [:wash, :pack, :worktop, :chair])
+  expect plan.pins == Set.of([Kind.wash, Kind.pack])
+  plan.toggle_pin(1)
+  plan.exchange(0, 1)
+  expect plan.pins == Set.of([Kind.wash]) and plan.find(:wash)?.corner == square(1, 0)
+  plan.remove(1)
+  expect plan.pins.size == 1
+  plan.remove(0)
+  expect plan.pins.is_empty()
+}
+
+test "a pin makes another plan, but the order of pinning doesn't" {
+  plan = sketch(["WP....", "......", "......"])
+  expect not with_pins(plan, [:wash]).looks_like(plan)
+  expect with_pins(plan, [:wash, :pack]).looks_like(with_pins(plan, [:pack, :wash]))
 }

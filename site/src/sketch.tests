@@ -57,6 +57,15 @@ pub fn counter_at(wash: Int, pack: Int, sterilize: Int, store: Int) -> Plan {
   floor_of(pieces, [wash])
 }
 
+// A station that hasn't been placed gets no pin.
+pub fn with_pins(take plan: Plan, kinds: [Kind]) -> Plan {
+  for kind in kinds {
+    plan.toggle_pin(plan.pieces.find_where(piece => piece.kind == kind) else continue)
+  }
+
+  plan
+}
+
 pub fn path(points: [(Int, Int)]) -> List<Square> { points.map(((x, y)) => square(x, y)) }
 
 // A furnished plan with a few things in the way, which is the same for the same seed.
@@ -128,22 +137,24 @@ pub fn obstructed_plan(seed: u32) -> Plan {
   plan
 }
 
-// The same floor, with its pieces, partitions and plumbing drawn in a random order.
+// The same floor, with its pieces, partitions, plumbing and pins drawn in a random order.
 pub fn redrawn(plan: Plan, seed: u32) -> Plan {
   var dice = random.new(seed)
   var pieces = copy plan.pieces
   var partitions = plan.partitions.keys()
   var plumbing = plan.plumbing.keys()
+  var pins = plan.pins.keys()
   dice.shuffle(edit pieces)
   dice.shuffle(edit partitions)
   dice.shuffle(edit plumbing)
+  dice.shuffle(edit pins)
 
   var other = Plan(plan.room)
   for piece in pieces { other.put(piece) }
   for line in partitions { other.add_partition(line) }
   for place in plumbing { other.add_plumbing(place) }
   other.set_sterilizer_plumbed(plan.is_sterilizer_plumbed)
-  other
+  with_pins(other, pins)
 }
 
 // Names each chair by where it stands, since its number may differ between two drawings of a floor.

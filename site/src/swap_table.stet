@@ -1,4 +1,4 @@
-// All six swaps, including those that the plumbing rules out.
+// All six swaps, including those that a pin or the plumbing rules out.
 import fields
 import extra/data_table
 import ./grid { meters }

@@ -32,7 +32,8 @@ pub fn try_swaps(plan: Plan) -> Trials {
   claim every tried in result.ruled_out { rules_out(plan, tried.swap, tried.reason) }
   claim every tried in result.suggestions { is_allowed(plan, tried.swap) }
 
-  // No suggestion takes a station that needs water to a square that has none.
+  // No suggestion moves a pinned station, or takes one that needs water to a square that has none.
+  claim every suggestion in result.suggestions { keeps_pins(plan, suggestion.survey.plan) }
   claim every suggestion in result.suggestions { keeps_water(plan, suggestion.survey.plan) }
 
   // The best comes first.
@@ -60,7 +61,7 @@ pub fn try_swaps(plan: Plan) -> Trials {
 
 fn with_swap(plan: Plan, swap: Swap) -> Plan {
   claim if succeeds { is_swapped(plan, swap, result) and keeps_water(plan, result) }
-  claim if succeeds { is_allowed(plan, swap) }
+  claim if succeeds { is_allowed(plan, swap) and keeps_pins(plan, result) }
   claim if fails SwapRefusal(reason) { rules_out(plan, swap, reason) }
 
   var swapped = copy plan
@@ -82,6 +83,7 @@ spec fn is_swapped(before: Plan, swap: Swap, after: Plan) -> Bool {
     and after.partitions == before.partitions
     and after.plumbing == before.plumbing
     and after.is_sterilizer_plumbed == before.is_sterilizer_plumbed
+    and after.pins == before.pins
     and after.pieces.size == before.pieces.size
     and (every i, piece in before.pieces {
       after.pieces[i] == Piece { ..piece, kind: partner(swap, piece.kind) else piece.kind }
@@ -99,11 +101,18 @@ spec fn is_allowed(plan: Plan, swap: Swap) -> Bool {
 
 spec fn rules_out(plan: Plan, swap: Swap, reason: SwapRefusal) -> Bool {
   match reason {
+    :pinned(kind) => partner(swap, kind) is not none and plan.pins.has(kind)
     :missing(kind) => partner(swap, kind) is not none and plan.lacks(kind)
     :would_be_dry(kind) => plan.must_have_water(kind)
       and (any place in plan.pieces {
         place.kind == partner(swap, kind) and not plan.plumbing.has(place.corner)
       })
+  }
+}
+
+spec fn keeps_pins(before: Plan, after: Plan) -> Bool {
+  every piece in before.pieces {
+    if before.pins.has(piece.kind) { after.pieces.has(piece) }
   }
 }
 

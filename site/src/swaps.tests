@@ -1,6 +1,7 @@
 import random
 import ./grid { square }
-import ./sketch { counter_at, random_plan, redrawn, sketch }
+import ./piece { stations }
+import ./sketch { counter_at, random_plan, redrawn, sketch, with_pins }
 import ./survey { Score }
 
 // The chair's trays are handed over at the left end of the counter's aisle.
@@ -94,6 +95,26 @@ test "a swap that brings a dry washing station to water beats any other" {
   plan.remove_plumbing(square(7, 0))
   plan.add_plumbing(square(5, 0))
   expect names(try_swaps(plan))[0] == "wash sterilize"
+}
+
+test "a pin is given as the reason before water, and the earlier station first" {
+  trials = try_swaps(with_pins(office("....WZPS"), [:store, :pack]))
+  reasons: List<SwapRefusal> = [
+    :pinned(:pack), :would_be_dry(:wash), :pinned(:store), :pinned(:pack), :pinned(:pack),
+    :pinned(:store),
+  ]
+  expect trials.ruled_out.map(tried => tried.reason) == reasons
+}
+
+test "a pin takes away its station's swaps, and leaves the others as they were" (
+  seed: u32,
+  which: u8,
+) {
+  (plan, kind) = (random_plan(seed), stations[which % 4])
+  others =
+    try_swaps(plan).suggestions.filter(it => it.swap.first != kind and it.swap.second != kind)
+  expect try_swaps(with_pins(plan, [kind])).suggestions.map(it => (it.swap, it.survey.score))
+    == others.map(it => (it.swap, it.survey.score))
 }
 
 test "there's no swap with a station that hasn't been placed" {

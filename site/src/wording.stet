@@ -214,6 +214,7 @@ pub fn name_of_swap(swap: Swap) -> Text { "{swap.first.label} and {swap.second.l
 
 pub fn describe_swap_refusal(refusal: SwapRefusal) -> Text {
   match refusal {
+    :pinned(kind) => "{kind.label} is pinned"
     :missing(kind) => "{kind.label} hasn't been placed"
     :would_be_dry(kind) => "{kind.label} would have no water"
   }
