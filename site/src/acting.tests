@@ -10,6 +10,16 @@ pub fn open_plan(plan: Plan, browser: Str = "tab") -> BrowserTab {
   tab
 }
 
+pub fn start_from(tab: BrowserTab, label: Str) {
+  tab.click("Start from")
+  tab.click(label)
+}
+
+pub fn open_file(tab: BrowserTab, text: Str) {
+  tab.add_file("plan.json", "application/json", text.bytes)
+  tab.type(css("input[type=file]"), "plan.json")
+}
+
 pub fn point(tab: BrowserTab, x: F64, y: F64) {
   box = tab.bounding_box(css("#surface"))
   tab.point_at(css("#surface"), box.width * x / 20.0, box.height * y / 8.0)

@@ -16,13 +16,14 @@ import ./toolbar { StatusLine, Toolbar }
 
 var spotlight = Spotlight {}
 
-type Shortcut = undo | redo | turn | remove | escape | pick(editor.Tool)
+type Shortcut = undo | redo | turn | pin | remove | escape | pick(editor.Tool)
 
 const commands: List<Command<Shortcut>> = [
   Command { id: :pick(:move), label: "Move pieces", keys: "m" },
   Command { id: :pick(:partition), label: "Draw partitions", keys: "p" },
   Command { id: :pick(:plumbing), label: "Mark plumbing", keys: "w" },
   Command { id: :turn, label: "Turn the piece", keys: "r" },
+  Command { id: :pin, label: "Pin or unpin the station", keys: "f" },
   Command { id: :remove, label: "Remove the piece", keys: "delete" },
   Command { id: :remove, label: "Remove the piece", keys: "backspace" },
   Command { id: :escape, label: "Let go", keys: "escape" },
@@ -35,6 +36,7 @@ fn run(shortcut: Shortcut) {
     :undo => editor.undo()
     :redo => editor.redo()
     :turn => editor.turn()
+    :pin => editor.toggle_pin()
     :remove => editor.remove()
     :escape => editor.escape()
     :pick(tool) => editor.choose_tool(tool)

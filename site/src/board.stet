@@ -77,7 +77,7 @@ pub view Board(spotlight: Spotlight) {
           <Travelers/>
         </svg>
         for index, piece in @plan.pieces key index {
-          <Handle piece={piece} name={wording.name_of(@plan, piece)} room={@room}/>
+          <Handle piece={piece} name={wording.name_of(@plan, piece)} is_pinned={@plan.pins.has(piece.kind)} room={@room}/>
         }
       </div>
     </div>
@@ -96,10 +96,12 @@ table direction_of(key: Str) -> Direction? {
   else         => none
 }
 
-view Handle(piece: Piece, name: Str, room: Room) {
+view Handle(piece: Piece, name: Str, is_pinned: Bool, room: Room) {
+  pin = if is_pinned { ", pinned" } else { "" }
+
   <button
     class="plain handle"
-    aria-label="{name}, column {piece.corner.x + 1}, row {piece.corner.y + 1}, facing {piece.facing.name}"
+    aria-label="{name}, column {piece.corner.x + 1}, row {piece.corner.y + 1}, facing {piece.facing.name}{pin}"
     aria-pressed={editor.selected == piece}
     inert={editor.tool != :move}
     style.left="{percent(piece.corner.x, room.columns)}%"

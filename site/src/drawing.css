@@ -10,6 +10,8 @@
 .plumbing rect { fill: none; stroke: var(--water); stroke-width: 2; stroke-dasharray: 4 3; }
 .plumbing path { fill: var(--water); }
 
+.pin { fill: var(--ink); stroke: var(--floor); stroke-width: 3; stroke-linejoin: round; paint-order: stroke; }
+
 .line { fill: none; stroke: var(--flow); stroke-width: 4; stroke-linecap: round; }
 .arrows { fill: var(--flow); }
 .stop { fill: var(--floor); stroke: var(--flow); stroke-width: 3; }

@@ -47,6 +47,9 @@ pub view Drawing(
       <path class="partition" d={shapes.partition_path(line)}/>
     }
     <Plumbing plan={plan}/>
+    for station in plan.pieces.filter(piece => plan.pins.has(piece.kind)) key station.kind {
+      <Pin station={station} is_small={is_small}/>
+    }
     if not is_small {
       for finding in @findings { <Badge finding={finding}/> }
     }
@@ -87,6 +90,17 @@ view Plumbing(plan: Plan) {
       <path d="M10 4q6 7 6 10.5a6 6 0 0 1 -12 0q0 -3.5 6 -10.5z"/>
     </g>
   }
+}
+
+// A pushpin, which is drawn from its tip. It keeps clear of the plumbing's drop and a turn's letter.
+view Pin(station: Piece, is_small: Bool) {
+  (x, y) = shapes.center_of(station)
+
+  <path
+    class="pin {station.kind.name}"
+    transform="translate({x + 15} {y + 8}) rotate(25) scale({if is_small { 1.8 } else { 1.0 }})"
+    d="M0 0l-1.5 -9h-6.5q0 -4 4 -6v-6q-2 -1 -2 -4h12q0 3 -2 4v6q4 2 4 6h-6.5z"
+  />
 }
 
 view Lanes(route: Route, spotlight: Spotlight) {

@@ -136,6 +136,13 @@ pub fn remove() {
   })
 }
 
+pub fn toggle_pin() {
+  change_selected((plan, index) => {
+    plan.toggle_pin(index)
+    plan.pieces[index]
+  })
+}
+
 fn change_selected(change: fn(edit Plan, Size) -> Piece? fails Refusal) {
   cancel()
   index = office.current.pieces.find(@chosen else return) else return

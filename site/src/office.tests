@@ -2,23 +2,13 @@
 import json
 import random
 import test_tabs { BrowserTab, css, open_tab }
-import ./acting { drag, open_plan, totals }
+import ./acting { drag, open_file, open_plan, start_from, totals }
 import ./sketch { counter_at, floor_of }
 
 with test_tabs
 
 const previous_plan = "My previous plan"
 const swapped_totals: List<Text> = ["4", "2.4 m", "0.0 m"]
-
-fn start_from(tab: BrowserTab, label: Str) {
-  tab.click("Start from")
-  tab.click(label)
-}
-
-fn open_file(tab: BrowserTab, text: Str) {
-  tab.add_file("plan.json", "application/json", text.bytes)
-  tab.type(css("input[type=file]"), "plan.json")
-}
 
 fn offers_previous(tab: BrowserTab) -> Bool {
   tab.click("Start from")

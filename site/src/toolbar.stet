@@ -66,6 +66,11 @@ pub view StatusLine() {
       } else if editor.selected is some(piece) {
         <strong>{wording.name_of(editor.shown.plan, piece)}</strong>
         " is selected. Drag it, or move it with the arrow keys."
+        if editor.shown.plan.pins.has(piece.kind) {
+          " F unpins it."
+        } else if piece.kind.is_station() {
+          " F pins it."
+        }
       } else {
         {how_to_use(editor.tool)}
       }
@@ -74,6 +79,9 @@ pub view StatusLine() {
       <button class="small" data-tip="A quarter turn" data-tip-keys="R" on.click={turn()}>
         <Icon name={icons.rotate_cw}/>"Turn"
       </button>
+    }
+    if editor.selected is some(piece) and piece.kind.is_station() {
+      <PinButton is_pinned={editor.shown.plan.pins.has(piece.kind)}/>
     }
     if editor.selected is not none {
       <button
@@ -88,8 +96,24 @@ pub view StatusLine() {
   </div>
 }
 
+view PinButton(is_pinned: Bool) {
+  <button
+    class="small"
+    data-tip={if is_pinned { "Let the advice move it" } else { "Keep the advice from moving it" }}
+    data-tip-keys="F"
+    on.click={toggle_pin()}
+  >
+    if is_pinned { <Icon name={icons.pin_off}/>"Unpin" } else { <Icon name={icons.pin}/>"Pin" }
+  </button>
+}
+
 fn turn() {
   editor.turn()
+  Window.focus("surface")
+}
+
+fn toggle_pin() {
+  editor.toggle_pin()
   Window.focus("surface")
 }
 
