@@ -5,9 +5,17 @@ with test_tabs
 test "the first screen draws three chairs, four stations and their routes" {
   tab = open_tab("/")
   expect tab.texts(css(".board .chair-number")) == ["1", "2", "3"]
-  expect tab.count(css(".board .furniture .front")) == 4
+  expect tab.count(css(".board .furniture:not(.worktop) .front")) == 4
   expect tab.count(css(".board .lane.used")) == 9 and tab.count(css(".board .lane.clean")) == 6
   expect tab.count(css(".board .lane.visitors")) == 6
+}
+
+test "every drawing shows a worktop's front, which turns with it" {
+  tab = open_tab("/")
+  expect tab.count(css(".board .worktop .front")) == 4
+  expect tab.count(css(".layout .worktop .front")) == 3 * 4
+  tab.press_in("Worktop, column 19, row 1, facing south", "r")
+  expect tab.count(css(".board .worktop [transform='rotate(90)'] .front")) == 1
 }
 
 test "the example's conflicts are listed with their lengths, and add up to the totals" {

@@ -34,8 +34,8 @@ pub fn add_piece(edit plan: Plan, piece: Piece) -> Piece {
   piece
 }
 
-// A worktop shows no front, so it may have been laid facing a wall. The station that has taken its
-// place then turns to a free side, which is `preferred` if it can be.
+// A worktop may have been laid facing a wall. The station that has taken its place then turns to a
+// free side, which is `preferred` if it can be.
 fn face_free_side(edit plan: Plan, index: Size, preferred: Direction) {
   (station, floor) = (copy plan.pieces[index], plan.floor())
   ways: List<Direction> = [station.facing, preferred, :north, :east, :south, :west]

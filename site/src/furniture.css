@@ -14,6 +14,7 @@ text { fill: var(--ink); font-size: 12.5px; font-weight: 600; text-anchor: middl
 .bench .body, .reception .body { fill: var(--wood); }
 .entrance .body { fill: color-mix(in srgb, var(--visitors) 12%, var(--floor)); stroke: none; }
 
+.worktop { --tone: var(--outline); }
 .wash, .pack { --tone: var(--used); }
 .sterilize, .store { --tone: var(--clean); }
 .wash, .pack, .sterilize, .store {

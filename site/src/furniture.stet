@@ -46,11 +46,10 @@ table seat_of(facing: Direction) -> (Int, Int) {
 view Outline(kind: Kind) {
   match kind {
     :chair => <DentalChair/>
-    :wash | :pack | :sterilize | :store => {
+    :wash | :pack | :sterilize | :store | :worktop => {
       <rect class="body" x="-30" y="-30" width="60" height="60"/>
       <path class="front" d="M-30 27.5h60"/>
     }
-    :worktop => <rect class="body" x="-30" y="-30" width="60" height="60"/>
     :cabinet => {
       <rect class="body" x="-57" y="-27" width="114" height="52" rx="3"/>
       <path class="detail" d="M-57 17h114M0 17v8M-57 -27L57 17M57 -27L-57 17"/>
