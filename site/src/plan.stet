@@ -1,5 +1,6 @@
 // A floor plan, and the changes that can be made to one.
 import json { Json }
+import ./arrangement { Arrangement }
 import ./floor { Floor }
 import ./grid { Edge, Square, square }
 import ./piece { Kind, Piece, Spot, stations }
@@ -357,4 +358,17 @@ pub type SwapRefusal = pinned(Kind) | missing(Kind) | would_be_dry(Kind)
 
 fn exchanged(kind: Kind, first: Kind, second: Kind) -> Kind {
   if kind == first { second } else if kind == second { first } else { kind }
+}
+
+// The same plan with the stations on other squares of the counter, and worktops on the rest.
+pub fn Plan.rearranged(self, arrangement: Arrangement) -> Plan {
+  require arrangement.is_spread_out()
+  require every station in arrangement.stations() {
+    any piece in @pieces { piece.corner == station.corner and piece.kind.is_counter() }
+  }
+
+  claim identical(result, Plan { ..self, pieces: result.pieces })
+  claim result.pieces == @pieces.map(piece => arrangement.in_place_of(piece))
+
+  Plan { ..self, pieces: @pieces.map(piece => arrangement.in_place_of(piece)) }
 }

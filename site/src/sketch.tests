@@ -57,6 +57,16 @@ pub fn counter_at(wash: Int, pack: Int, sterilize: Int, store: Int) -> Plan {
   floor_of(pieces, [wash])
 }
 
+// One chair, and a counter along the top wall that starts in column `left`.
+pub fn small_floor(left: Int, counter: Str, wet: [Int]) -> Plan {
+  var pieces: List<(Kind, Int, Int)> = [(:entrance, 1, 5), (:chair, 11, 6)]
+  for offset, letter in counter.bytes {
+    pieces.push((kind_of(letter) else continue, left + offset, 1))
+  }
+
+  floor_of(pieces, wet)
+}
+
 // A station that hasn't been placed gets no pin.
 pub fn with_pins(take plan: Plan, kinds: [Kind]) -> Plan {
   for kind in kinds {
