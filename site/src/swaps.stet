@@ -110,13 +110,13 @@ spec fn rules_out(plan: Plan, swap: Swap, reason: SwapRefusal) -> Bool {
   }
 }
 
-spec fn keeps_pins(before: Plan, after: Plan) -> Bool {
+pub spec fn keeps_pins(before: Plan, after: Plan) -> Bool {
   every piece in before.pieces {
     if before.pins.has(piece.kind) { after.pieces.has(piece) }
   }
 }
 
-spec fn keeps_water(before: Plan, after: Plan) -> Bool {
+pub spec fn keeps_water(before: Plan, after: Plan) -> Bool {
   every piece in after.pieces {
     if before.must_have_water(piece.kind) {
       before.pieces.has(piece) or before.plumbing.has(piece.corner)
