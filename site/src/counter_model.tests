@@ -1,0 +1,170 @@
+// Compares the best counter with a slow model, which is written from the rules in README.md and
+// shares only `survey` with the real search.
+import random
+import ./arrangement { arrangements_of }
+import ./best_counter { outcome_of, run_heat }
+import ./grid { Direction, Square, edge, square }
+import ./piece { Kind, Piece, stations }
+import ./plan { Plan, Room }
+import ./sketch { redrawn, with_pins }
+import ./survey { survey }
+
+// The squares that can be got to from `starts` by way of `open`, without crossing a partition.
+fn flood(plan: Plan, starts: [Square], open: Set<Square>) -> List<Square> {
+  var found: List<Square> = starts, next = 0
+  while next < found.size {
+    here = copy found[next]
+    for there in here.neighbors() {
+      if open.has(there) and not found.has(there) and not plan.partitions.has(edge(here, there)) {
+        found.push(there)
+      }
+    }
+
+    next += 1
+  }
+
+  found
+}
+
+fn station_of(plan: Plan, kind: Kind) -> Piece {
+  plan.find(kind) else panic("a station is missing")
+}
+
+// Each piece of the counter that's a place, turned as a station would face there.
+fn model_places(plan: Plan) -> List<Piece> {
+  tops = plan.pieces.filter(piece => piece.kind == :worktop or stations.has(piece.kind))
+  starts = stations.map(kind => station_of(plan, kind).corner)
+  joined = flood(plan, starts, Set.of(tops.map(piece => piece.corner)))
+  walked = flood(plan, [station_of(plan, :wash).tray_spot().stand], plan.floor().open)
+
+  var places = List<Piece>()
+  for piece in tops.filter(top => joined.has(top.corner)) {
+    sides: List<Direction> = [piece.facing, :north, :east, :south, :west]
+    facing = sides.first_where(side => {
+      front = piece.corner.toward(side)
+      walked.has(front) and not plan.partitions.has(edge(front, piece.corner))
+    }) else continue
+
+    places.push(Piece { ..piece, facing })
+  }
+
+  places
+}
+
+// Every list of four places that the stations may take, in the order of the sequence.
+fn model_choices(plan: Plan) -> List<List<Piece>> {
+  var choices: List<List<Piece>> = [[]]
+  places = model_places(plan)
+  for kind in stations {
+    needs_water = kind == :wash or (kind == :sterilize and plan.is_sterilizer_plumbed)
+    open = places.filter(
+      place => place.kind == kind
+        or (not plan.pins.has(kind) and (not needs_water or plan.plumbing.has(place.corner)))
+    )
+    choices = choices.flat_map(
+      taken => open.filter(place => not taken.has(place)).map(place => taken + [place])
+    )
+  }
+
+  choices
+}
+
+fn model_plan(plan: Plan, choice: [Piece]) -> Plan {
+  var made = Plan(plan.room)
+  for piece in plan.pieces {
+    made.put(match choice.find_where(place => place.corner == piece.corner) {
+      some(index) => Piece { ..choice[index], kind: stations[index] }
+      none => Piece { ..piece, kind: if stations.has(piece.kind) { :worktop } else { piece.kind } }
+    })
+  }
+
+  for line in plan.partitions { made.add_partition(line) }
+  for place in plan.plumbing { made.add_plumbing(place) }
+  made.set_sterilizer_plumbed(plan.is_sterilizer_plumbed)
+  with_pins(made, plan.pins.keys())
+}
+
+fn model_order(plan: Plan, choice: [Piece]) -> List<Int> {
+  score = survey(model_plan(plan, choice)).score
+  var order: List<Int> = [
+    score.dry_stations,
+    score.shared + score.doubled_back,
+    score.conflicts,
+    score.carried,
+    0,
+  ]
+  for index, place in choice {
+    if place.kind != stations[index] { order[4] += 1 }
+    order.extend([place.corner.x, place.corner.y])
+  }
+
+  order
+}
+
+// A small floor whose counter bends, breaks and faces any way, with some pins and partitions.
+fn draw_clinic(edit dice: random.Rng) -> Plan {
+  var plan = Plan(Room { columns: 8, rows: 6 })
+  plan.put(Piece { kind: :entrance, corner: square(0, 3) })
+  for x in [1, 5] {
+    plan.put(Piece { kind: :chair, corner: square(x + dice.below(2), 3) })
+  }
+
+  var kinds = stations + List.filled(dice.below(4), Kind.worktop), at = square(dice.below(8), 0)
+  dice.shuffle(edit kinds)
+  for kind in kinds {
+    while at.y > 1 or not plan.room.has(at) or plan.index_at(at) is not none {
+      at = if dice.below(2) == 0 { square(dice.below(8), dice.below(2)) } else { at.toward(:east) }
+    }
+
+    facing = if kind == :worktop or dice.below(4) == 0 {
+      Direction.all[dice.below(4)]
+    } else {
+      :south
+    }
+
+    plan.put(Piece { kind, corner: at, facing })
+    if dice.below(2) == 0 { plan.add_plumbing(at) }
+  }
+
+  for _ in 0..dice.below(12) {
+    from = square(dice.below(8), dice.below(4))
+    plan.add_partition(edge(from, from.toward(Direction.all[dice.below(4)])))
+  }
+
+  plan.set_sterilizer_plumbed(dice.below(2) == 0)
+  with_pins(plan, stations.filter(_ => dice.below(5) == 0))
+}
+
+// The search is only offered once a tray has a route.
+fn clinic(seed: u32) -> Plan {
+  var dice = random.new(seed)
+  loop {
+    plan = draw_clinic(edit dice)
+    if not survey(plan).routes.trays.is_empty() { return plan }
+  }
+}
+
+fn best_of(plan: Plan) -> best_counter.Outcome {
+  outcome_of(plan, arrangements_of(plan).chunks(7).list().map(entrants => run_heat(plan, entrants)))
+}
+
+test "the best counter is the model's, and has just the routes that my plan has" (seed: u32) {
+  set_time_limit(120s)
+  plan = clinic(seed)
+  (found, choices) = (best_of(plan), model_choices(plan))
+  expect found.allowed == choices.size
+  expect found.survey.plan == model_plan(plan, try choices.min_by(it => model_order(plan, it)))
+
+  (before, after) = (survey(plan), found.survey)
+  expect after.routes.trays.map(route => route.chair)
+    == before.routes.trays.map(route => route.chair)
+  expect after.routes.visits == before.routes.visits
+  expect after.score.compared_with(before.score)
+    == if found.best.moves(plan).is_empty() { :same } else { :better }
+}
+
+test "the same floor gets the same best counter, however it was drawn" (seed: u32, order: u32) {
+  set_time_limit(120s)
+  plan = clinic(seed)
+  expect best_of(redrawn(plan, order)).best == best_of(plan).best
+}
