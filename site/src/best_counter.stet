@@ -51,6 +51,9 @@ pub type Outcome {
   }
   claim keeps_pins(@plan, @survey.plan) and keeps_water(@plan, @survey.plan)
 
+// The dentist's own arrangement moves nothing, so it wins any tie.
+pub fn Outcome.beats_mine(self) -> Bool { not @best.moves(@plan).is_empty() }
+
 pub fn outcome_of(plan: Plan, heats: [Heat]) -> Outcome {
   // The proof can't follow the heats to the workers and back, so these are checked on every call.
   require heats.all(heat => heat.plan == plan)

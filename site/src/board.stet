@@ -77,7 +77,12 @@ pub view Board(spotlight: Spotlight) {
           <Travelers/>
         </svg>
         for index, piece in @plan.pieces key index {
-          <Handle piece={piece} name={wording.name_of(@plan, piece)} is_pinned={@plan.pins.has(piece.kind)} room={@room}/>
+          <Handle
+            piece={piece}
+            name={wording.name_of(@plan, piece)}
+            is_pinned={@plan.pins.has(piece.kind)}
+            room={@room}
+          />
         }
       </div>
     </div>

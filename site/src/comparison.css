@@ -1,5 +1,7 @@
 .alert { max-width: none; }
 
+.heading { display: flex; flex-wrap: wrap; align-items: end; justify-content: space-between; gap: 0.5rem 1.5rem; }
+
 .layouts { display: grid; grid-template-columns: repeat(3, minmax(0, 1fr)); gap: 1rem; }
 .layout { display: grid; gap: 0.9rem; align-content: start; padding: 1rem; break-inside: avoid; }
 
@@ -21,7 +23,7 @@
   font-size: 0.82rem;
 }
 .counter :global(svg) { flex: none; color: var(--flow); }
-.counter .swapped { box-shadow: inset 0 0 0 2px var(--flow); font-weight: 650; }
+.counter .moved { box-shadow: inset 0 0 0 2px var(--flow); font-weight: 650; }
 
 dl { display: grid; gap: 0.3rem; margin: 0; font-variant-numeric: tabular-nums; }
 dl > div { display: flex; align-items: baseline; gap: 0.5rem; }
@@ -29,6 +31,7 @@ dt { flex: 1; color: var(--muted-foreground); }
 dd { margin: 0; }
 .change { font-size: 0.85rem; }
 .value { min-width: 3.6rem; font-weight: 600; text-align: end; }
+.moves { margin: 0; font-weight: 600; }
 
 @media screen and (width < 60rem) {
   .layouts { grid-template-columns: repeat(auto-fill, minmax(min(19rem, 100%), 1fr)); }

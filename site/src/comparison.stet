@@ -1,38 +1,52 @@
-// The plan as it's drawn, side by side with the best swaps.
+// The plan as it's drawn, side by side with the best swaps and the best counter.
 import widgets/toasts
+import ./best_counter { Outcome }
 import ./drawing { Drawing }
 import ./editor
 import ./furniture { KindIcon }
 import ./grid { meters }
 import ./office
+import ./piece { Kind }
 import ./plan { Plan }
+import ./search
+import ./search_bar { SearchBar }
 import ./survey { Survey, survey }
 import ./swap_table { SwapTable }
 import ./swaps { Suggestion, Swap, Trials, try_swaps }
 import ./wording
 
-const best_shown = 2
-
 // These follow the saved plan, so they aren't worked out again at each step of a drag.
 live as_drawn = survey(office.current)
 live trials = try_swaps(office.current)
 
+// It takes the second swap's place.
+live better_counter = if search.outcome is some(found) and found.beats_mine() {
+  found
+} else {
+  none
+}
+
+live swaps_shown = min(if @better_counter is none { 2 } else { 1 }, @trials.suggestions.size)
+
 pub view Comparison() {
   <section id="swaps">
-    <hgroup>
-      <h2>"Would swapping two stations help?"</h2>
-      <p class="verdict">{summary(@as_drawn, @trials)}</p>
-    </hgroup>
+    <div class="heading">
+      <hgroup>
+        <h2>"Would swapping two stations help?"</h2>
+        <p class="verdict">{summary(@as_drawn, @trials)}</p>
+      </hgroup>
+      if not @as_drawn.routes.trays.is_empty() { <SearchBar/> }
+    </div>
     if not @as_drawn.routes.trays.is_empty() {
       if wording.describe_gaps(@as_drawn) is some(warning) {
         <p class="alert warning">{warning}</p>
       }
       <div class="layouts">
         <Layout title="As drawn" layout={@as_drawn}><span class="badge">"Your plan"</span></Layout>
-        for suggestion in @trials.suggestions[..min(best_shown, @trials.suggestions.size)]
-            key suggestion.swap {
+        for suggestion in @trials.suggestions[..@swaps_shown] key suggestion.swap {
           <Suggested suggestion={suggestion}/>
         }
+        if @better_counter is some(found) { <BestCounter found={found}/> }
       </div>
       <SwapTable trials={@trials} baseline={@as_drawn.score} on.apply={apply(value)}/>
     }
@@ -59,7 +73,11 @@ view Suggested(suggestion: Suggestion) {
   name = wording.name_of_swap(suggestion.swap)
   verdict = suggestion.survey.score.compared_with(@as_drawn.score)
 
-  <Layout title="Swap {name}" layout={suggestion.survey} swap={suggestion.swap}>
+  <Layout
+    title="Swap {name}"
+    layout={suggestion.survey}
+    moved={[suggestion.swap.first, suggestion.swap.second]}
+  >
     <span class="badge" class.success={verdict == :better} class.warning={verdict == :worse}>
       {verdict.label}
     </span>
@@ -74,13 +92,39 @@ view Suggested(suggestion: Suggestion) {
   </Layout>
 }
 
-view Layout(title: Str, layout: Survey, swap: Swap? = none, children: view()) {
+fn use_best_counter() {
+  found = copy (@better_counter else return)
+  if not editor.adopt(found.survey.plan) { return }
+  toasts.show("Moved {wording.names_of(found.best.moves(found.plan))}.", kind: :success)
+}
+
+view BestCounter(found: Outcome) {
+  moved = found.best.moves(found.plan)
+
+  <Layout
+    title="Best counter"
+    layout={found.survey}
+    moved={moved}
+    note="Moves {wording.names_of(moved)}."
+  >
+    <span class="badge success">"Better"</span>
+    <button
+      class="small primary screen-only"
+      aria-label="Use the best counter"
+      on.click={if event.click_count < 2 { use_best_counter() }}
+    >
+      "Use this"
+    </button>
+  </Layout>
+}
+
+view Layout(title: Str, layout: Survey, moved: [Kind] = [], note: Str? = none, children: view()) {
   (score, baseline) = (layout.score, @as_drawn.score)
 
   <article class="card layout">
     <div class="title"><h3>{title}</h3>children()</div>
     <Drawing survey={layout} label="Floor plan: {title}" is_small={true}/>
-    <Counter plan={layout.plan} swap={swap}/>
+    <Counter plan={layout.plan} moved={moved}/>
     <dl>
       <Figure
         label="Conflicts"
@@ -100,18 +144,19 @@ view Layout(title: Str, layout: Survey, swap: Swap? = none, children: view()) {
         />
       }
     </dl>
+    if note is some(words) { <p class="moves">{words}</p> }
   </article>
 }
 
 // The stations from left to right, and then from top to bottom.
-view Counter(plan: Plan, swap: Swap?) {
+view Counter(plan: Plan, moved: [Kind]) {
   stations = plan.pieces.filter(piece => piece.kind.is_station())
 
   <ol class="counter" aria-label="Stations from left to right">
     for station in stations.sorted_by(it => (it.corner.x, it.corner.y)) key station.kind {
       <li
         class={if station.kind is :wash | :pack { "used" } else { "clean" }}
-        class.swapped={swap?.first == station.kind or swap?.second == station.kind}
+        class.moved={moved.has(station.kind)}
       >
         <KindIcon kind={station.kind}/>{station.kind.label}
       </li>

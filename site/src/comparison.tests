@@ -1,4 +1,4 @@
-import test_tabs { css, open_tab }
+import test_tabs { css, open_tab, wait }
 import ./acting { drag, open_plan, press_at, totals }
 import ./examples { Example }
 import ./grid { square }
@@ -114,8 +114,21 @@ test "the warning and all the swaps' figures fit on one sheet, whatever the floo
     for x in 0..columns - 1 by 2 { plan.put(Piece { kind: :chair, corner: square(x, y) }) }
   }
 
+  // Wash is dry, so a worktop on plumbing gives a better counter.
+  is_searched = each(false, true)
+  if is_searched {
+    plan.put(Piece { kind: :worktop, corner: square(4, 0) })
+    plan.add_plumbing(square(4, 0))
+  }
+
   // A4 on its side has room for 277 by 190 mm.
   tab = open_plan(plan)
+  if is_searched {
+    tab.click("Find the best counter")
+    wait(1s)
+    expect tab.is_visible("Best counter")
+  }
+
   tab.resize(1046, 718)
   tab.set_printing(true)
   expect tab.is_visible(css("#swaps .alert")) and tab.bounding_box(css("#swaps")).height < 718.0

@@ -159,8 +159,7 @@ test "the best counter is the model's, and has just the routes that my plan has"
   expect after.routes.trays.map(route => route.chair)
     == before.routes.trays.map(route => route.chair)
   expect after.routes.visits == before.routes.visits
-  expect after.score.compared_with(before.score)
-    == if found.best.moves(plan).is_empty() { :same } else { :better }
+  expect after.score.compared_with(before.score) == if found.beats_mine() { :better } else { :same }
 }
 
 test "the same floor gets the same best counter, however it was drawn" (seed: u32, order: u32) {

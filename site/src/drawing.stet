@@ -92,7 +92,8 @@ view Plumbing(plan: Plan) {
   }
 }
 
-// A pushpin, which is drawn from its tip. It keeps clear of the plumbing's drop and a turn's letter.
+// A pushpin, which is drawn from its tip. It keeps clear of the plumbing's drop and a turn's
+// letter.
 view Pin(station: Piece, is_small: Bool) {
   (x, y) = shapes.center_of(station)
 

@@ -2,7 +2,7 @@
 import ./conflicts { Conflict, Meeting }
 import ./double_back { DoubleBack }
 import ./grid { Square, meters }
-import ./piece { Piece }
+import ./piece { Kind, Piece }
 import ./plan { Plan, Refusal, SwapRefusal }
 import ./routes { Problem }
 import ./survey { Survey, has_every_route, is_working, works_unless_stopped }
@@ -126,7 +126,7 @@ pub fn warnings_of(survey: Survey) -> List<Text> {
   var warnings = List<Text>()
   if plan.chairs().is_empty() { warnings.push("Place a chair. Every route serves one.") }
 
-  needed: List<piece.Kind> = piece.stations + [:entrance]
+  needed: List<Kind> = piece.stations + [:entrance]
   missing = needed.filter(kind => plan.find(kind) is none).map(kind => kind.label)
   if not missing.is_empty() { warnings.push("Still to place: {missing.join(", ")}.") }
 
@@ -211,6 +211,13 @@ pub fn describe_losses(before: Plan, after: Plan) -> Text? {
 }
 
 pub fn name_of_swap(swap: Swap) -> Text { "{swap.first.label} and {swap.second.label}" }
+
+// As in "Wash, Pack and Store".
+pub fn names_of(kinds: [Kind]) -> Text {
+  labels = kinds.map(kind => kind.label)
+  if labels.size < 2 { return labels.join("") }
+  "{labels[..labels.size - 1].join(", ")} and {labels[labels.size - 1]}"
+}
 
 pub fn describe_swap_refusal(refusal: SwapRefusal) -> Text {
   match refusal {
