@@ -84,8 +84,11 @@ fn Floor.spread(self, here: Square, edit steps: Map<Square, Int>) -> List<Square
   }
 
   further = steps[here] + 1
+
+  // Most neighbors have been reached already, and that's the cheaper test.
   reached = here.neighbors().filter(
-    neighbor => @can_step(neighbor, here) and (not steps.has(neighbor) or steps[neighbor] > further)
+    neighbor => not (steps.get(neighbor) is some(known) and known <= further)
+      and @can_step(neighbor, here)
   )
   for neighbor in reached { steps[neighbor] = further }
   reached
