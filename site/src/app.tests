@@ -104,6 +104,11 @@ test "a printout has the layouts side by side, and no controls" {
   expect first.y == last.y and first.x + first.width < last.x
 }
 
+test "the notes explain the best counter and pins" {
+  expect open_tab("/").texts(css(".notes dt"))[4..]
+    == ["The counter", "Which way a station faces", "The best counter", "Pins and water"]
+}
+
 test "on a phone the whole floor shows, and can be enlarged to edit" {
   tab = open_tab("/")
   tab.resize(360, 740)

@@ -1,4 +1,6 @@
 // How the figures are worked out. It's printed too, for whoever is handed the plan.
+import ./search
+
 pub view Notes() {
   <section class="notes">
     <h2>"How it's worked out"</h2>
@@ -30,6 +32,36 @@ pub view Notes() {
         <dd>
           "Water comes first. Then the best has the least shared floor and doubling back, added together. "
           "Ties go to fewer conflicts, and then to less carrying."
+        </dd>
+      </div>
+      <div>
+        <dt>"The counter"</dt>
+        <dd>
+          "It's the four stations and each worktop that's joined to one, side by side with no partition between, "
+          "directly or through other worktops. Its squares are the places for stations."
+        </dd>
+      </div>
+      <div>
+        <dt>"Which way a station faces"</dt>
+        <dd>
+          "It faces as the piece in its place did, whose front is the thick line. If that side can't be reached on foot "
+          "from the front of Wash, it takes the first of north (up), east, south and west that can. "
+          "A worktop with no such side isn't a place, but still joins its neighbors."
+        </dd>
+      </div>
+      <div>
+        <dt>"The best counter"</dt>
+        <dd>
+          "Every way to put the stations on four places, with worktops on the rest, is ranked as swaps are, yours included. "
+          "Ties go to the fewest stations moved, then to Wash furthest left, then highest, and likewise for Pack, Sterilize and Store. "
+          "More than {search.most_places} places are too many to search. Any change to the plan ends the search and removes its result."
+        </dd>
+      </div>
+      <div>
+        <dt>"Pins and water"</dt>
+        <dd>
+          "A pushpin marks a station that's already fitted. No swap or arrangement moves it, though you can by hand, and its pin goes with it. "
+          "A station that needs water stays where it is or lands on plumbing."
         </dd>
       </div>
     </dl>
