@@ -4,6 +4,17 @@
 .additions [aria-pressed="true"] { background: var(--primary); color: var(--primary-foreground); }
 .water-switch { margin-inline: auto 10px; font-size: 0.85rem; }
 
+/* The switch keeps to the first row, and it's the additions that wrap if there are many. */
+@media (width >= 56rem) {
+  .toolbar { flex-wrap: nowrap; align-items: start; }
+  .toolbar > * { min-height: 2.25rem; }
+  .toolbar > :not(.additions) { flex: none; }
+}
+
+@media (width < 44rem), (56rem <= width < 84rem) {
+  .additions button :global(svg) { display: none; }
+}
+
 .status-line { display: flex; align-items: center; gap: 0.5rem; min-height: 2.25rem; padding-inline: 28px 10px; }
 .status-line p { flex: 1; max-width: none; margin: 0; }
 .status-line p:not(.danger) { color: var(--muted-foreground); }
@@ -12,5 +23,4 @@
 @media (width < 44rem) {
   .toolbar, .status-line { padding-inline: 0; }
   .water-switch { margin-inline: 0; }
-  .additions button :global(svg) { display: none; }
 }

@@ -1,5 +1,5 @@
 import test_tabs { css, open_tab }
-import ./acting { drag, hint, point, press_at, start_drag, totals }
+import ./acting { drag, hint, point, press_at, start_drag, start_from, totals }
 
 with test_tabs
 
@@ -118,4 +118,15 @@ test "a station on a counter along the bottom wall faces the room" {
   drag(tab, (13.5, 0.5), (8.5, 7.5))
   expect tab.is_visible("Pack, column 9, row 8, facing north")
   expect tab.count(css(".itineraries ol")) == 3
+}
+
+test "at 1280 px the sterilizer's switch is on the tools' row, however many pieces are offered" {
+  tab = open_tab("/")
+
+  // A scrollbar takes up to 17 px.
+  tab.resize(each(1280, 1263), 800)
+  expect tab.bounding_box(css(".toolbar")).height < 44.0
+  start_from(tab, "An empty floor")
+  (tools, switch) = (tab.bounding_box(css(".segmented")), tab.bounding_box(css(".water-switch")))
+  expect (switch.y - tools.y).abs() < 4.0 and not tab.overflows_horizontally(css(".board"))
 }
