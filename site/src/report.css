@@ -1,6 +1,7 @@
 .report { display: flex; flex-direction: column; gap: 0.75rem; min-width: 0; }
 .scroller { display: grid; gap: 0.5rem; align-content: start; overflow-y: auto; }
 .alert { margin: 0; }
+.more { display: none; }
 
 .totals { display: flex; justify-content: space-between; gap: 0.75rem; margin: 0; }
 .totals dt { color: var(--muted-foreground); font-size: 0.8rem; }
@@ -45,4 +46,37 @@
 /* Beside the plan, a long list scrolls, so that the page doesn't jump about during a drag. */
 @media screen and (width >= 68rem) {
   .report { contain: size; min-height: 30rem; }
+
+  /* A shadow lies along the bottom edge, until the end of the list comes up and covers it. */
+  .scroller {
+    container-type: scroll-state;
+    background:
+      linear-gradient(var(--background), var(--background)) bottom / 100% 1rem no-repeat local,
+      linear-gradient(transparent, var(--outline)) bottom / 100% 0.6rem no-repeat;
+  }
+
+  /* A browser that can tell that there's more says so too, in a label that takes no room. */
+  @container scroll-state(scrollable: bottom) {
+    .more {
+      position: sticky;
+      bottom: 0;
+      display: flex;
+      align-items: end;
+      justify-content: center;
+      height: 0;
+      margin: -0.5rem 0 0;
+      pointer-events: none;
+    }
+    .more span {
+      display: flex;
+      align-items: center;
+      gap: 0.25rem;
+      margin-bottom: 0.4rem;
+      padding: 0.15rem 0.7rem;
+      border-radius: 1rem;
+      background: var(--ink);
+      color: var(--floor);
+      font-size: 0.8rem;
+    }
+  }
 }

@@ -24,6 +24,9 @@ pub view Report(survey: Survey, edit spotlight: Spotlight) {
           <Icon name={icons.check}/>"No routes meet, and the counter runs one way."
         </p>
       }
+      <p class="more" aria-hidden="true">
+        <span><Icon name={icons.chevron_down}/>"Scroll for more"</span>
+      </p>
     </div>
   </aside>
 }

@@ -1,4 +1,4 @@
-import test_tabs { BrowserTab, css, open_tab }
+import test_tabs { BrowserTab, becomes_true, css, open_tab }
 import ./acting { open_plan, totals }
 import ./sketch { counter_at }
 
@@ -50,4 +50,17 @@ test "where two turns only partly overlap, Sterilize's entry gives the part that
   expect totals(tab)[2] == "3.6 m"
   expect tab.texts(css(".findings li:has(.turning) .length")) == ["3.0 m", "2.4 m"]
   expect turns(tab).has("1.8 m is also counted at Pack")
+}
+
+test "a list of findings that's cut off says that it scrolls, until its end shows" {
+  tab = open_tab("/")
+  tab.resize(1280, 800)
+  expect tab.bounding_box(css(".findings")).height <= tab.bounding_box(css(".scroller")).height
+  expect not tab.is_visible("Scroll for more")
+
+  // This adds a warning above the findings.
+  tab.press_in("Wash, column 18, row 1, facing south", "right")
+  expect becomes_true(1s, () => tab.is_visible("Scroll for more"))
+  tab.scroll_by(css(".scroller"), 0.0, 5000.0)
+  expect becomes_true(1s, () => not tab.is_visible("Scroll for more"))
 }
