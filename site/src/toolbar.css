@@ -9,6 +9,7 @@
   .toolbar { flex-wrap: nowrap; align-items: start; }
   .toolbar > * { min-height: 2.25rem; }
   .toolbar > :not(.additions) { flex: none; }
+  .water-switch { align-content: center; }
 }
 
 @media (width < 44rem), (56rem <= width < 84rem) {

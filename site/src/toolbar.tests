@@ -127,6 +127,8 @@ test "at 1280 px the sterilizer's switch is on the tools' row, however many piec
   tab.resize(each(1280, 1263), 800)
   expect tab.bounding_box(css(".toolbar")).height < 44.0
   start_from(tab, "An empty floor")
-  (tools, switch) = (tab.bounding_box(css(".segmented")), tab.bounding_box(css(".water-switch")))
-  expect (switch.y - tools.y).abs() < 4.0 and not tab.overflows_horizontally(css(".board"))
+  (tools, switch) =
+    (tab.bounding_box(css(".segmented")), tab.bounding_box(css(".water-switch input")))
+  expect (switch.y + switch.height / 2.0 - tools.y - tools.height / 2.0).abs() < 2.0
+    and not tab.overflows_horizontally(css(".board"))
 }
