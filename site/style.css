@@ -33,6 +33,7 @@
 @media print {
   :root { color-scheme: light; --font-size: 11px; --spacing: 3px; font-size: 12px; }
   main.flow > section { margin-block: 0; padding-block: 0; border: none; }
+  main.flow > section.notes { margin-block-start: 5mm; }
   .swap-table td { height: auto; padding-block: 3px; }
   .screen-only { display: none !important; }
 }

@@ -104,6 +104,14 @@ test "a printout has the layouts side by side, and no controls" {
   expect first.y == last.y and first.x + first.width < last.x
 }
 
+test "in print, the notes stand clear of the table" {
+  tab = open_tab("/")
+  tab.resize(1046, 718)
+  tab.set_printing(true)
+  (swaps, notes) = (tab.bounding_box(css("table")), tab.bounding_box(css(".notes h2")))
+  expect notes.y - (swaps.y + swaps.height) > 15.0
+}
+
 test "the notes explain the best counter and pins" {
   expect open_tab("/").texts(css(".notes dt"))[4..]
     == ["The counter", "Which way a station faces", "The best counter", "Pins and water"]
