@@ -97,3 +97,9 @@ test "a pin goes with a station that's dragged, and doesn't outlast its removal"
   expect tab.is_visible("Sterilize, column 14, row 1, facing south")
   expect tab.count(css(".pin")) == 0
 }
+
+test "on a phone, a station's three buttons don't squeeze its hint" {
+  tab = pinned_sterilizer()
+  tab.resize(360, 740)
+  expect tab.is_visible("Unpin") and tab.bounding_box(css("#hint")).width > 300.0
+}

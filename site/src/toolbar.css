@@ -24,4 +24,6 @@
 @media (width < 44rem) {
   .toolbar, .status-line { padding-inline: 0; }
   .water-switch { margin-inline: 0; }
+  .status-line { flex-wrap: wrap; }
+  .status-line p { flex-basis: 100%; }
 }
