@@ -2,6 +2,7 @@
 import ./counter { Place, is_place, places_of }
 import ./piece { Kind, Piece }
 import ./plan { Plan }
+import ./swaps { keeps_pins, keeps_water }
 
 pub data Arrangement { wash: Place, pack: Place, sterilize: Place, store: Place }
 
@@ -43,21 +44,47 @@ pub fn arrangements_of(plan: Plan) -> List<Arrangement> {
   claim result.all_distinct(arrangement => arrangement)
 
   places = places_of(plan)
-  (for_wash, for_pack) = (open_to(plan, places, :wash), open_to(plan, places, :pack))
-  (for_sterilize, for_store) = (open_to(plan, places, :sterilize), open_to(plan, places, :store))
-  var found = List<Arrangement>()
-  for wash in for_wash {
-    for pack in for_pack {
-      for sterilize in for_sterilize {
-        for store in for_store { found.push(Arrangement { wash, pack, sterilize, store }) }
-      }
-    }
+  firsts = pairs(open_to(plan, places, :wash), open_to(plan, places, :pack))
+  lasts = pairs(open_to(plan, places, :sterilize), open_to(plan, places, :store))
+  all = pairs(firsts, lasts)
+  found =
+    all.map(it => Arrangement { wash: it.0.0, pack: it.0.1, sterilize: it.1.0, store: it.1.1 })
+  prove every it: Arrangement {
+    found.has(it) == all.has(((it.wash, it.pack), (it.sterilize, it.store)))
   }
 
+  prove found.all_distinct(arrangement => arrangement)
   found.filter(arrangement => arrangement.is_spread_out())
 }
 
+fn pairs<T: Key + Copy>(firsts: [T], seconds: [T]) -> List<(T, T)> {
+  proved require firsts.all_distinct(it => it) and seconds.all_distinct(it => it)
+  claim every first: T, second: T {
+    result.has((first, second)) == (firsts.has(first) and seconds.has(second))
+  }
+
+  claim result.all_distinct(pair => pair)
+
+  var found = List<(T, T)>()
+  for at, first in firsts {
+    invariant every a: T, b: T {
+      found.has((a, b)) == (firsts[..at].has(a) and seconds.has(b))
+    }
+
+    invariant found.all_distinct(pair => pair)
+
+    found += seconds.map(second => (first, second))
+  }
+
+  found
+}
+
 fn open_to(plan: Plan, places: [Place], kind: Kind) -> List<Place> {
+  proved require every place: Place { places.has(place) == is_place(plan, place) }
+  proved require places.all_distinct(place => place.corner)
+  claim every place: Place { result.has(place) == may_stand(plan, kind, place) }
+  claim result.all_distinct(place => place)
+
   places.filter(place => {
     would_be_dry = plan.needs_water(kind) and not plan.plumbing.has(place.corner)
     plan.pieces.has(place.holding(kind)) or not (plan.pins.has(kind) or would_be_dry)
@@ -78,4 +105,11 @@ spec fn may_stand(plan: Plan, kind: Kind, place: Place) -> Bool {
     and (plan.pieces.has(place.holding(kind))
       or (not plan.pins.has(kind)
         and (plan.plumbing.has(place.corner) or not plan.must_have_water(kind))))
+}
+
+pub proof fn keeps_what_is_fitted(plan: Plan, arrangement: Arrangement) {
+  require is_allowed(plan, arrangement)
+  claim if plan.rearranged(arrangement) returns after {
+    keeps_pins(plan, after) and keeps_water(plan, after)
+  }
 }

@@ -17,18 +17,46 @@ pub fn places_of(plan: Plan) -> List<Place> {
 
   wash = plan.find(:wash) else return []
   to_wash = plan.floor().distances_to(wash.tray_spot().stand)
-  counter_of(plan).filter_map(piece => place_of(piece, to_wash))
+  prove every piece in plan.pieces { piece.covers(piece.corner) }
+  prove plan.pieces.all_distinct(piece => piece.corner)
+  counter = counter_of(plan)
+  var places = List<Place>()
+  for at, piece in counter {
+    invariant every place: Place {
+      places.has(place) == (any done in counter[..at] { is_place_of(plan, done, place) })
+    }
+
+    invariant places.all_distinct(place => place.corner)
+
+    places.push(place_of(plan, piece, to_wash) else continue)
+  }
+
+  places
 }
 
 // The stations, and each worktop that's joined to one.
 fn counter_of(plan: Plan) -> List<Piece> {
-  claim result == plan.pieces.filter(piece => is_joined(plan, piece))
+  claim every piece: Piece {
+    result.has(piece) == (plan.pieces.has(piece) and is_joined(plan, piece))
+  }
 
-  top = top_of(plan)
-  stations = plan.pieces.filter(piece => piece.kind.is_station()).map(piece => piece.corner)
-  plan.pieces.filter(
-    piece => piece.kind.is_counter() and top.nearest(piece.corner, stations) is not none
-  )
+  claim result.all_distinct(piece => piece.corner)
+
+  prove every piece in plan.pieces { piece.covers(piece.corner) }
+  prove plan.pieces.all_distinct(piece => piece.corner)
+  plan.pieces.filter(piece => joins_a_station(plan, piece))
+}
+
+fn joins_a_station(plan: Plan, piece: Piece) -> Bool {
+  claim result == is_joined(plan, piece)
+
+  if not piece.kind.is_counter() { return false }
+  stations = plan.pieces.filter(other => other.kind.is_station()).map(station => station.corner)
+  prove every station in plan.pieces {
+    if station.kind.is_station() { stations.has(station.corner) }
+  }
+
+  top_of(plan).nearest(piece.corner, stations) is not none
 }
 
 // Two pieces are joined if a tray could be slid from one to the other, so this treats the tops of
@@ -45,29 +73,47 @@ fn top_of(plan: Plan) -> Floor {
   Floor { open: Set.of(tops), partitions: plan.partitions }
 }
 
-fn place_of(piece: Piece, to_wash: Distances) -> Place? {
+fn place_of(plan: Plan, piece: Piece, to_wash: Distances) -> Place? {
+  proved require leads_to_wash(plan, to_wash)
+  claim every place: Place { (result == place) == is_place_of(plan, piece, place) }
+
   ways: List<Direction> = [piece.facing, :north, :east, :south, :west]
-  ways
-    .map(facing => Place { corner: piece.corner, facing })
-    .first_where(
-      place => place.front().is_free(to_wash.floor)
-        and to_wash.steps_from(place.front().stand) is not none
-    )
+  for facing in ways {
+    place = Place { corner: piece.corner, facing }
+    if can_reach(plan, place, to_wash) { return place }
+  }
+
+  none
+}
+
+fn can_reach(plan: Plan, place: Place, to_wash: Distances) -> Bool {
+  proved require leads_to_wash(plan, to_wash)
+  claim result == is_reached(plan, place)
+
+  place.front().is_free(to_wash.floor) and to_wash.steps_from(place.front().stand) is not none
+}
+
+spec fn leads_to_wash(plan: Plan, distances: Distances) -> Bool {
+  identical(distances.floor, plan.floor())
+    and (any wash in plan.pieces {
+      wash.kind == :wash and wash.tray_spot().stand == distances.goal
+    })
+}
+
+pub spec fn is_place(plan: Plan, place: Place) -> Bool {
+  any piece in plan.pieces { is_joined(plan, piece) and is_place_of(plan, piece, place) }
 }
 
 // A station faces as the piece in its place did, or else the first way round that can be reached.
-pub spec fn is_place(plan: Plan, place: Place) -> Bool {
-  is_reached(plan, place)
-    and (any piece in plan.pieces {
-      piece.corner == place.corner
-        and is_joined(plan, piece)
-        and (place.facing == piece.facing
-          or (every facing: Direction {
-            if facing == piece.facing or Int(facing) < Int(place.facing) {
-              not is_reached(plan, Place { ..place, facing })
-            }
-          }))
-    })
+spec fn is_place_of(plan: Plan, piece: Piece, place: Place) -> Bool {
+  place.corner == piece.corner
+    and is_reached(plan, place)
+    and (place.facing == piece.facing
+      or (every facing: Direction {
+        if facing == piece.facing or Int(facing) < Int(place.facing) {
+          not is_reached(plan, Place { ..place, facing })
+        }
+      }))
 }
 
 spec fn is_joined(plan: Plan, piece: Piece) -> Bool {

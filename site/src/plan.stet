@@ -362,13 +362,17 @@ fn exchanged(kind: Kind, first: Kind, second: Kind) -> Kind {
 
 // The same plan with the stations on other squares of the counter, and worktops on the rest.
 pub fn Plan.rearranged(self, arrangement: Arrangement) -> Plan {
-  require arrangement.is_spread_out()
-  require every station in arrangement.stations() {
-    any piece in @pieces { piece.corner == station.corner and piece.kind.is_counter() }
-  }
-
+  require @has_room_for(arrangement)
   claim identical(result, Plan { ..self, pieces: result.pieces })
   claim result.pieces == @pieces.map(piece => arrangement.in_place_of(piece))
 
   Plan { ..self, pieces: @pieces.map(piece => arrangement.in_place_of(piece)) }
+}
+
+// Each station has a square to itself, where there's now a station or a worktop.
+pub fn Plan.has_room_for(self, arrangement: Arrangement) -> Bool {
+  arrangement.is_spread_out()
+    and arrangement.stations().all(
+      station => @pieces.any(piece => piece.corner == station.corner and piece.kind.is_counter())
+    )
 }
