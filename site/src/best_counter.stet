@@ -2,6 +2,7 @@
 // side by side, and the best of the winners is the best of all.
 import ./arrangement { Arrangement, arrangements_of, is_allowed, keeps_what_is_fitted }
 import ./grid { Square }
+import ./kept_routes { arranging_keeps_routes, keeps_routes }
 import ./plan { Plan }
 import ./survey { Score, Survey, same_floor_same_survey, survey }
 import ./swaps { keeps_pins, keeps_water }
@@ -48,11 +49,19 @@ pub type Outcome {
 }
   // These are on the type, so they hold of any best counter that the page shows.
   claim @allowed == arrangements_of(@plan).size
-  claim is_allowed(@plan, @best) and identical(@survey.plan, @plan.rearranged(@best))
+  claim is_allowed(@plan, @best)
+  claim identical(@survey.plan, @plan.rearranged(@best))
   claim every rival: Arrangement {
     if is_allowed(@plan, rival) { is_unbeaten(@plan, @best, @survey.score, rival) }
   }
   claim keeps_pins(@plan, @survey.plan) and keeps_water(@plan, @survey.plan)
+
+pub proof fn every_chair_keeps_its_routes(mine: Survey, found: Outcome) {
+  require identical(mine.plan, found.plan)
+  claim keeps_routes(mine, found.survey)
+
+  arranging_keeps_routes(found.plan, found.best, mine, found.survey)
+}
 
 // The dentist's own arrangement moves nothing, so it wins any tie.
 pub fn Outcome.beats_mine(self) -> Bool { not @best.moves(@plan).is_empty() }
