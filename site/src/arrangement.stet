@@ -65,18 +65,7 @@ fn pairs<T: Key + Copy>(firsts: [T], seconds: [T]) -> List<(T, T)> {
 
   claim result.all_distinct(pair => pair)
 
-  var found = List<(T, T)>()
-  for at, first in firsts {
-    invariant every a: T, b: T {
-      found.has((a, b)) == (firsts[..at].has(a) and seconds.has(b))
-    }
-
-    invariant found.all_distinct(pair => pair)
-
-    found += seconds.map(second => (first, second))
-  }
-
-  found
+  firsts.flat_map(first => seconds.map(second => (first, second)))
 }
 
 fn open_to(plan: Plan, places: [Place], kind: Kind) -> List<Place> {
