@@ -82,19 +82,28 @@ layout too, since it's claimed of every `Survey`. (`survey.stet`)
   water. There's a warning for the swaps just when a chair of your plan lacks a route.
   (`wording.stet`)
 - Each of the six swaps is tried once. A suggestion is your plan with just those two stations
-  swapped, and in it a station that needs water either stays where it was or lands on plumbing. A
-  swap is ruled out only for that, or for a missing station, and the reason is true. The suggestions
-  are ranked as described below. (`swaps.stet`, `survey.stet`)
-- Two plans with the same room, pieces, partitions, plumbing and sterilizer switch get the same
+  swapped. In it no pinned station moves, and a station that needs water either stays where it was
+  or lands on plumbing. A swap is ruled out only for those, or for a missing station, and the reason
+  is true. The suggestions are ranked as described below. (`swaps.stet`, `survey.stet`)
+- The counter's places, and the way that a station faces on each, are as described above. Each
+  allowed arrangement is counted once, and no other is. (`counter.stet`, `arrangement.stet`)
+- The best counter is an allowed arrangement, and no allowed arrangement ranks ahead of it. It moves
+  no pinned station, and takes none that needs water to a square without plumbing.
+  (`best_counter.stet`)
+- A chair that has a tray's or a visitor's route in your plan has one with the best counter too.
+  (`best_counter.stet`, `kept_routes.stet`)
+- Two plans with the same room, pieces, partitions, plumbing, pins and sterilizer switch get the same
   routes, conflicts, double-backs and totals, whatever order they were drawn in. (`survey.stet`)
 - Pieces stay inside the walls and never overlap, no partition runs through one, and there's at most
-  one of each station, one desk and one entrance. (`plan.stet`)
+  one of each station, one desk and one entrance. Only a station that's on the floor has a pin.
+  (`plan.stet`)
 
 **Where the proofs stop.** They say nothing about a call that panics or never ends, or about what
 the page draws from these values. They take as given which squares a piece covers, which squares
 people use it from, and how a number of steps is written in meters.
 
 **Checked as it runs.** A saved plan or a file is refused unless it keeps the last of those rules.
+A search gives no result unless its workers have tried every allowed arrangement, of the same plan.
 
 **Only tested.**
 
@@ -103,10 +112,19 @@ people use it from, and how a number of steps is written in meters.
 - That the page shows the proved values: the report, the drawings, the table, the sentence that
   names the best swap, and the plan that **Use this** makes. These are read back for the first
   example, and for four floors with up to eight chairs.
+- Which of two arrangements wins a tie, that your own is always among them, that the best is shown
+  just when it beats yours, and that it leaves worktops behind, changes no other piece and opens no
+  new route. These are compared with a slow model on random counters. (`counter_model.tests`)
+- That a best counter is only shown, printed or used for the plan that it was found for, and that
+  any change ends its search. So are the limit of 12 places, and all that its card shows.
+- That the longest search ends, can be stopped, and leaves the page drawing, with real workers.
+  (`test/search_in_workers.mjs`)
+- Which reason the table gives when a swap has several, and that a pin goes with its station and is
+  marked on each drawing.
 - That Sterilize's entry says how much is also counted at Pack, where the total is less than the
   turns' sum. Along straight counters, the total is also compared with a count of retraced steps.
 - That the swaps' warning is shown, names the right chairs and routes for every layout, and fits on
-  one A4 sheet with their figures.
+  one A4 sheet with their figures and the best counter.
 - That the print view looks the same in dark mode as in light. (`test/print_colors.sh`)
 - That nothing panics, on random floors and on a corridor that winds through the largest one.
 - Which of several equally short walks is taken, and which kinds of traffic a conflict's entry names
@@ -121,6 +139,10 @@ people use it from, and how a number of steps is written in meters.
 - A visitor calls at the free end of the desk that's nearer to the entrance, even if the other end
   would make the whole way shorter. If a partition parts the two, that can be 7.2 m for 4.2 m.
 - A station that shares a chair's or the sterilizer's square is part of that handover.
+- The search traces every route of every arrangement, and shares that among the computer's cores. On
+  the largest floor, three chairs and eight places took 2.5 seconds with four cores, and 9 with one.
+  Eight chairs and 12 places took half a minute with four.
+- A drag changes the plan when you let go, so that's when it ends a search.
 - A reload clears Undo, and so does a change in another tab.
 - A browser that's killed can lose its last minute of saves.
 
@@ -171,11 +193,12 @@ All of it is in `site/src`.
 | The plan | `grid`, `piece`, `plan`, `examples` |
 | Routes | `floor`, `lane`, `traffic`, `routes`, and `route_rules` for what's claimed of them |
 | What's found | `stretch`, `conflicts`, `double_back`, `survey`, `swaps`, `wording` |
+| The best counter | `counter`, `arrangement` and `best_counter` have the rules, `kept_routes` a proof, and `search` the state |
 | Editing | `arrange` and `gesture` have the rules, and `office` and `editor` the state |
 | Drawing | `shapes`, `journey`, `furniture`, `drawing`, `playback` |
-| The page | `app`, `board`, `toolbar`, `plan_menus`, `report`, `itineraries`, `comparison`, `swap_table`, `notes` |
+| The page | `app`, `board`, `toolbar`, `plan_menus`, `report`, `itineraries`, `comparison`, `search_bar`, `swap_table`, `notes` |
 
-It uses Stet's look, icons, menus, toasts, tooltips, shortcuts, file button, undo and data table.
+It uses Stet's look, icons, menus, toasts, tooltips, shortcuts, file button, undo, data table and workers.
 It leaves out extra/zoomable, whose drag pans the picture where a drag here has to move a piece or
 draw a partition, and extra/sortable, since pieces go on a floor and not in a list. With Undo for
 every change, it needs no dialog to ask "Are you sure?".
