@@ -70,6 +70,15 @@ test "the counter can be improved where no single swap helps" {
   expect status(tab) == "336 arrangements were allowed. No arrangement is better than yours."
 }
 
+test "a counter that doubles back is straightened by way of its worktops" {
+  tab = open_plan(small_floor(9, "##PWZS", wet: [9, 12]))
+  search(tab)
+  expect tab.texts(css(".verdict")) == ["No single swap improves on this layout."]
+  expect tab.texts(css(".layout:first-child .value")) == ["0", "0.0 m", "0.6 m", "8.4 m"]
+  expect tab.texts(css("{card} .value")) == ["0", "0.0 m", "0.0 m", "8.4 m"]
+  expect tab.texts(css("{card} .counter li")) == ["Wash", "Pack", "Sterilize", "Store"]
+}
+
 test "with every swap ruled out, the best counter stands beside my plan, and keeps its pins" {
   tab = open_plan(with_pins(Example.narrow_floor.plan(), [:wash, :pack, :sterilize]))
   search(tab)
