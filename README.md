@@ -18,13 +18,16 @@ server. It's written in Stet, whose pages are experimental, and it has only been
   Going over either again takes it away.
 - Each conflict has a letter on the plan and in the list. Below, the two best swaps stand beside
   your plan, above a table of all six. **Print** puts all of that on paper, in the light colors.
+- A floor with no route at all, of a tray or a visitor, has a dash for Conflicts and Shared floor.
 - Swaps are advised once one tray has a route. If any chair lacks its tray's or its visitor's route,
   a warning above the layouts names the chair and what's left out, on screen and on the same sheet.
 - **Find the best counter** tries every allowed arrangement, shows its progress and can be stopped.
   If the best beats yours, its card takes the second swap's place. Any change to the plan ends the
   search and removes its result, and undoing that change doesn't bring it back.
-- **Pin** a selected station, and no swap or arrangement moves it. You can still move it by hand,
-  and its pin goes with it. Removing it removes its pin. Pins are part of the plan.
+- While swaps are shown, the warning of a station without water has a button, such as **Move Wash to
+  column 17, row 1**. It makes the smallest fix, as one step to undo, and isn't printed.
+- **Pin** a selected station, and no advice moves it. You can still move it by hand, and its pin
+  goes with it. Removing it removes its pin. Pins are part of the plan.
 - The plan is saved in the browser. **Download** and **Open** carry it to another. If a tab has
   missed another's work, it drops your next change, shows the newer plan and says so.
 - When **Start from** or **Open** replaces a plan of your own with a different one, yours is kept in
@@ -53,6 +56,17 @@ server. It's written in Stet, whose pages are experimental, and it has only been
 - With more than 12 places, pinned ones included, the button says that the counter is too long.
 - If a swap has several reasons to be ruled out, the table gives a pin before water, and the earlier
   station in the sequence first.
+
+## The move to water
+
+- The button names the nearest place on the counter that has plumbing and that the station can take.
+  Nearest is by the walk from the station's front to the place's front. A tie goes to the place
+  furthest left, and then to the highest. The figures play no part, and there's no limit of 12.
+- Whatever stood there goes to the square that the station left, and faces as the station did.
+- No advice moves a pinned station, or takes one that needs water to a square without plumbing. So a
+  pinned station gets no button, and a station can't take the place of one that's pinned or needs
+  water. With nowhere to go, the warning has no button.
+- The button is hidden while a drag shows a plan that you haven't let go of yet.
 
 ## The rules
 
