@@ -9,7 +9,7 @@ pub data Place { corner: Square, facing: Direction }
 
 pub fn Place.holding(self, kind: Kind) -> Piece { Piece { kind, corner: @corner, facing: @facing } }
 
-fn Place.front(self) -> Spot { Spot { stand: @corner.toward(@facing), reach: @corner } }
+pub fn Place.front(self) -> Spot { Spot { stand: @corner.toward(@facing), reach: @corner } }
 
 pub fn places_of(plan: Plan) -> List<Place> {
   claim every place: Place { result.has(place) == is_place(plan, place) }

@@ -1,5 +1,5 @@
-// Compares the best counter with a slow model, which is written from the rules in README.md and
-// shares only `survey` with the real search.
+// Compares the best counter and the move to water with slow models, which are written from the
+// rules in README.md and share only `survey` with the real ones.
 import random
 import ./arrangement { arrangements_of }
 import ./best_counter { outcome_of, run_heat }
@@ -8,6 +8,7 @@ import ./piece { Kind, Piece, stations }
 import ./plan { Plan, Room }
 import ./sketch { redrawn, with_pins }
 import ./survey { survey }
+import ./water_move { move_to_water }
 
 // The squares that can be got to from `starts` by way of `open`, without crossing a partition.
 fn flood(plan: Plan, starts: [Square], open: Set<Square>) -> List<Square> {
@@ -166,4 +167,63 @@ test "the same floor gets the same best counter, however it was drawn" (seed: u3
   set_time_limit(120s)
   plan = clinic(seed)
   expect best_of(redrawn(plan, order)).best == best_of(plan).best
+}
+
+// Counts the rings that spread out from one square, until one has the other.
+fn model_walk(plan: Plan, from: Square, to: Square) -> Int {
+  var reached = Set.of([from]), steps = 0
+  open = plan.floor().open
+  while not reached.has(to) {
+    for here in reached.keys() {
+      for there in here.neighbors() {
+        if open.has(there) and not plan.partitions.has(edge(here, there)) { reached.add(there) }
+      }
+    }
+
+    steps += 1
+  }
+
+  steps
+}
+
+// Of the allowed arrangements that give the station water and move nothing but it and what it
+// displaces, this is the one with the shortest walk.
+fn model_move(plan: Plan, index: Int) -> List<Piece>? {
+  station = station_of(plan, stations[index])
+  if station.kind == :sterilize and not plan.is_sterilizer_plumbed { return none }
+  if plan.plumbing.has(station.corner) { return none }
+
+  model_choices(plan)
+    .filter(
+      choice => plan.plumbing.has(choice[index].corner)
+        and (every at, place in choice {
+          at == index
+            or place.kind
+              == if choice[index].kind == stations[at] { station.kind } else { stations[at] }
+        })
+    )
+    .min_by(choice => {
+      (corner, front) = (choice[index].corner, choice[index].corner.toward(choice[index].facing))
+      (model_walk(plan, station.corner.toward(station.facing), front), corner.x, corner.y)
+    })
+}
+
+test "the move to water is the model's, and has just the routes that my plan has" (seed: u32) {
+  set_time_limit(120s)
+  plan = clinic(seed)
+  before = survey(plan)
+  for index in [0, 2] {
+    (found, choice) =
+      (move_to_water(before, station_of(plan, stations[index])), model_move(plan, index))
+    expect (found is none) == (choice is none)
+    (some(move), some(places)) = (found, choice) else continue
+    expect move.after == model_plan(plan, places) and move.place.corner == places[index].corner
+    expect move.moved == stations.filter(kind => move.after.find(kind) != plan.find(kind))
+
+    after = survey(move.after)
+    expect after.routes.trays.map(route => route.chair)
+      == before.routes.trays.map(route => route.chair)
+    expect after.routes.visits == before.routes.visits
+    expect after.score.dry_stations == before.score.dry_stations - 1
+  }
 }
