@@ -117,6 +117,11 @@ test "the notes explain the best counter and pins" {
     == ["The counter", "Which way a station faces", "The best counter", "Pins and water"]
 }
 
+test "the notes explain the move to water" {
+  expect open_tab("/")
+    .has_text(css(".notes"), "The water warning suggests the nearest place on foot")
+}
+
 test "on a phone the whole floor shows, and can be enlarged to edit" {
   tab = open_tab("/")
   tab.resize(360, 740)

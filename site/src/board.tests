@@ -100,7 +100,7 @@ test "dragging the washing station off the plumbing is allowed, with a warning" 
   tab = open_tab("/")
   drag(tab, (17.5, 0.5), (18.5, 0.5))
   expect tab.texts(css(".report .alert"))
-    == ["The washing station needs water, but isn't on plumbing."]
+    == ["The washing station needs water, but isn't on plumbing. Move Wash to column 18, row 1"]
   expect tab.count(css(".board .wash.dry")) == 1
 }
 

@@ -60,8 +60,10 @@ pub view Notes() {
       <div>
         <dt>"Pins and water"</dt>
         <dd>
-          "A pushpin marks a station that's already fitted. No swap or arrangement moves it, though you can by hand, and its pin goes with it. "
-          "A station that needs water stays where it is or lands on plumbing."
+          "A pushpin marks a station that's already fitted. No advice moves it, though you can by hand, and its pin goes with it. "
+          "A station that needs water stays where it is or lands on plumbing. "
+          "The water warning suggests the nearest place on foot that has plumbing and that the station can take, "
+          "whatever the figures, and what stood there goes to the square that it left."
         </dd>
       </div>
     </dl>

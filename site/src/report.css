@@ -1,6 +1,9 @@
 .report { display: flex; flex-direction: column; gap: 0.75rem; min-width: 0; }
 .scroller { display: grid; gap: 0.5rem; align-content: start; overflow-y: auto; }
 .alert { margin: 0; }
+.alert.warning { flex-direction: column; align-items: start; }
+.alert button { background: var(--floor); box-shadow: inset 0 0 0 1px var(--outline); }
+.alert button:hover { background: var(--furniture); }
 .more { display: none; }
 
 .totals { display: flex; justify-content: space-between; gap: 0.75rem; margin: 0; }

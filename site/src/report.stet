@@ -1,9 +1,14 @@
 // The figures and findings that go beside the plan.
 import icons { Icon }
+import widgets/toasts
 import ./drawing { Spotlight }
+import ./editor
 import ./grid { meters }
+import ./office
+import ./piece { Piece }
 import ./survey { Score, Survey }
 import ./traffic { Flow }
+import ./water_move { move_to_water }
 import ./wording { Finding }
 
 pub view Report(survey: Survey, edit spotlight: Spotlight) {
@@ -13,7 +18,14 @@ pub view Report(survey: Survey, edit spotlight: Spotlight) {
   <aside class="report" aria-label="Findings">
     <Totals score={survey.score}/>
     <div class="scroller">
-      for warning in @warnings { <p class="alert warning">{warning}</p> }
+      for warning in @warnings {
+        <p class="alert warning">
+          {warning.text}
+          if warning.dry_station is some(station) {
+            <MoveButton survey={survey} station={station}/>
+          }
+        </p>
+      }
       <ol class="findings">
         for finding in @findings {
           <FindingRow finding={finding} spotlight={edit @spotlight}/>
@@ -37,6 +49,24 @@ view Totals(score: Score) {
     <div><dt>"Shared floor"</dt><dd>{meters(score.shared)}</dd></div>
     <div><dt>"Doubling back"</dt><dd>{meters(score.doubled_back)}</dd></div>
   </dl>
+}
+
+view MoveButton(survey: Survey, station: Piece) {
+  // In the middle of a drag the survey isn't of the saved plan, so it gets no advice.
+  live advice = if survey.plan == office.current { move_to_water(survey, station) } else { none }
+
+  fn make_move() {
+    move = copy (@advice else return)
+    if not editor.adopt(move.after) { return }
+    toasts.show("Moved {wording.names_of(move.moved)}.", kind: :success)
+  }
+
+  if @advice is some(move) {
+    // The other station's button comes up under the pointer, where a second click would press it.
+    <button class="small screen-only" on.click={if event.click_count < 2 { make_move() }}>
+      "Move {station.kind.label} to column {move.place.corner.x + 1}, row {move.place.corner.y + 1}"
+    </button>
+  }
 }
 
 view FindingRow(finding: Finding, edit spotlight: Spotlight) {

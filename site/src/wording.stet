@@ -117,8 +117,10 @@ fn nearest_landmark(survey: Survey, square: Square) -> Text {
   name_of(survey.plan, nearest else panic("routes met on a floor with no stops"))
 }
 
+pub data Warning { key text: Text, dry_station: Piece? = none }
+
 // What has to be put right before the figures tell the whole story.
-pub fn warnings_of(survey: Survey) -> List<Text> {
+pub fn warnings_of(survey: Survey) -> List<Warning> {
   // A floor with no routes has no conflicts, and mustn't pass for a good one.
   claim if result.is_empty() { is_working(survey) }
 
@@ -131,8 +133,11 @@ pub fn warnings_of(survey: Survey) -> List<Text> {
   if not missing.is_empty() { warnings.push("Still to place: {missing.join(", ")}.") }
 
   problems = survey.routes.problems.keys().filter_map(problem => describe_problem(plan, problem))
-  dry = survey.sorted.dry_stations()
-    .map(station => "The {station.kind.noun} needs water, but isn't on plumbing.")
+  dry = survey.sorted.dry_stations().map(station => Warning {
+    text: "The {station.kind.noun} needs water, but isn't on plumbing.",
+    dry_station: station,
+  })
+
   proof if warnings.is_empty() and problems.is_empty() and dry.is_empty() {
     prove plan.pieces.has(plan.chairs()[0])
     prove not plan.lacks(needed[0])
@@ -143,7 +148,7 @@ pub fn warnings_of(survey: Survey) -> List<Text> {
     works_unless_stopped(survey)
   }
 
-  warnings + problems + dry
+  (warnings + problems).map(text => Warning { text }) + dry
 }
 
 // Missing pieces are left out here, since they're listed together.

@@ -2,7 +2,7 @@ import ./grid { edge, square }
 import ./sketch { random_plan, redrawn, sketch, unnumbered }
 import ./survey { survey }
 
-fn warnings(plan: Plan) -> List<Text> { warnings_of(survey(plan)) }
+fn warnings(plan: Plan) -> List<Text> { warnings_of(survey(plan)).map(it => copy it.text) }
 
 test "an unfinished floor says what's still to be placed" {
   expect warnings(sketch(["W..Z..", "......", "......"]))
