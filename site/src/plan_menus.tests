@@ -10,7 +10,7 @@ test "an office can be laid out from an empty floor, until no routes meet" {
   tab = open_tab("/")
   tab.click("Start from")
   tab.click("An empty floor")
-  expect totals(tab) == ["0", "0.0 m", "0.0 m"] and tab.count(css(".alert.success")) == 0
+  expect totals(tab) == ["–", "–", "0.0 m"] and tab.count(css(".alert.success")) == 0
 
   placements = [
     ("chair", 9.0, 4.5), ("washing station", 7.5, 0.5), ("packing station", 8.5, 0.5),

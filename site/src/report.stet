@@ -6,7 +6,7 @@ import ./editor
 import ./grid { meters }
 import ./office
 import ./piece { Piece }
-import ./survey { Score, Survey }
+import ./survey { Survey }
 import ./traffic { Flow }
 import ./water_move { move_to_water }
 import ./wording { Finding }
@@ -16,7 +16,7 @@ pub view Report(survey: Survey, edit spotlight: Spotlight) {
   live warnings = wording.warnings_of(survey)
 
   <aside class="report" aria-label="Findings">
-    <Totals score={survey.score}/>
+    <Totals survey={survey}/>
     <div class="scroller">
       for warning in @warnings {
         <p class="alert warning">
@@ -43,10 +43,24 @@ pub view Report(survey: Survey, edit spotlight: Spotlight) {
   </aside>
 }
 
-view Totals(score: Score) {
+// With no route at all nothing can meet, and zeros would pass for a perfect floor.
+view Totals(survey: Survey) {
+  score = survey.score
+  has_routes = not (survey.routes.trays.is_empty() and survey.routes.visits.is_empty())
+
   <dl class="totals">
-    <div><dt>"Conflicts"</dt><dd>"{score.conflicts}"</dd></div>
-    <div><dt>"Shared floor"</dt><dd>{meters(score.shared)}</dd></div>
+    <div>
+      <dt>"Conflicts"</dt>
+      <dd>
+        if has_routes { "{score.conflicts}" } else { "–" }
+      </dd>
+    </div>
+    <div>
+      <dt>"Shared floor"</dt>
+      <dd>
+        if has_routes { {meters(score.shared)} } else { "–" }
+      </dd>
+    </div>
     <div><dt>"Doubling back"</dt><dd>{meters(score.doubled_back)}</dd></div>
   </dl>
 }

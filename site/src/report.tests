@@ -1,6 +1,6 @@
 import test_tabs { BrowserTab, becomes_true, css, open_tab }
 import ./acting { open_plan, totals }
-import ./sketch { counter_at }
+import ./sketch { counter_at, small_floor }
 
 with test_tabs
 
@@ -50,6 +50,18 @@ test "where two turns only partly overlap, Sterilize's entry gives the part that
   expect totals(tab)[2] == "3.6 m"
   expect tab.texts(css(".findings li:has(.turning) .length")) == ["3.0 m", "2.4 m"]
   expect turns(tab).has("1.8 m is also counted at Pack")
+}
+
+test "conflicts and shared floor are dashes just when there's no route of either kind" {
+  tab = open_plan(small_floor(9, "PWZS", wet: [10]))
+  tab.press_in("Entrance, column 1, row 5, facing south", "delete")
+
+  // The used tray passes the front of Sterilize on its way to Wash.
+  expect totals(tab) == ["1", "0.0 m", "0.6 m"]
+  tab.press_in("Store, column 12, row 1, facing south", "delete")
+  expect totals(tab) == ["–", "–", "0.6 m"]
+  expect totals(open_plan(small_floor(9, "PWZ", wet: [10]), browser: "visitors only"))
+    == ["0", "0.0 m", "0.6 m"]
 }
 
 test "a list of findings that's cut off says that it scrolls, until its end shows" {

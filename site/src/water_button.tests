@@ -1,7 +1,7 @@
 // The water warning's button, on the page.
 import json
 import test_tabs { BrowserTab, css, open_tab }
-import ./acting { drag, open_plan, press_at, start_drag }
+import ./acting { drag, open_plan, press_at, start_drag, totals }
 import ./examples { Example }
 import ./grid { square }
 import ./piece { Piece, stations }
@@ -133,7 +133,7 @@ test "plumbing that's off the counter gets no button, and nor does a floor with 
   tab.click("Undo")
   tab.press_in("Chair 1, column 11, row 6, facing south", "delete")
   expect warnings(tab) == ["Place a chair. Every route serves one.", dry_wash]
-  expect tab.count(css(".layout")) == 0
+  expect tab.count(css(".layout")) == 0 and totals(tab) == ["–", "–", "0.0 m"]
 }
 
 test "a counter that's too long to search still gets the button" {
