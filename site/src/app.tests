@@ -112,6 +112,22 @@ test "in print, the notes stand clear of the table" {
   expect notes.y - (swaps.y + swaps.height) > 15.0
 }
 
+test "in print, the table's headings end where their figures do, sorted or not" {
+  tab = open_tab("/")
+  tab.resize(1046, 718)
+  if each(false, true) { tab.click("Shared floor") }
+  tab.set_printing(true)
+
+  // A figure ends at its cell's padding.
+  padding = 4.5
+  headings = tab.bounding_boxes(css("th.numeric span"))
+  cells = tab.bounding_boxes(css("tr:first-child td.numeric"))
+  expect headings.size == 4 and cells.size == 4
+  for at, heading in headings {
+    expect (heading.x + heading.width - (cells[at].x + cells[at].width - padding)).abs() < 0.5
+  }
+}
+
 test "the notes explain the best counter and pins" {
   expect open_tab("/").texts(css(".notes dt"))[4..]
     == ["The counter", "Which way a station faces", "The best counter", "Pins and water"]
