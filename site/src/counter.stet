@@ -44,19 +44,37 @@ fn counter_of(plan: Plan) -> List<Piece> {
 
   prove every piece in plan.pieces { piece.covers(piece.corner) }
   prove plan.pieces.all_distinct(piece => piece.corner)
-  plan.pieces.filter(piece => joins_a_station(plan, piece))
+  to_stations = slides_to_stations(plan)
+  plan.pieces.filter(piece => joins_a_station(plan, piece, to_stations))
 }
 
-fn joins_a_station(plan: Plan, piece: Piece) -> Bool {
+fn slides_to_stations(plan: Plan) -> List<Distances> {
+  claim lead_to_stations(plan, result)
+
+  top = top_of(plan)
+  stations = plan.pieces.filter(piece => piece.kind.is_station())
+  stations.map(station => top.distances_to(station.corner))
+}
+
+fn joins_a_station(plan: Plan, piece: Piece, to_stations: [Distances]) -> Bool {
+  proved require lead_to_stations(plan, to_stations)
   claim result == is_joined(plan, piece)
 
-  if not piece.kind.is_counter() { return false }
-  stations = plan.pieces.filter(other => other.kind.is_station()).map(station => station.corner)
-  prove every station in plan.pieces {
-    if station.kind.is_station() { stations.has(station.corner) }
-  }
+  piece.kind.is_counter() and to_stations.any(slide => slide.steps_from(piece.corner) is not none)
+}
 
-  top_of(plan).nearest(piece.corner, stations) is not none
+spec fn lead_to_stations(plan: Plan, slides: [Distances]) -> Bool {
+  (every slide in slides {
+    identical(slide.floor, top_of(plan))
+      and (any station in plan.pieces {
+        station.kind.is_station() and station.corner == slide.goal
+      })
+  })
+    and (every station in plan.pieces {
+      if station.kind.is_station() {
+        any slide in slides { slide.goal == station.corner }
+      }
+    })
 }
 
 // Two pieces are joined if a tray could be slid from one to the other, so this treats the tops of

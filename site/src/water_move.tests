@@ -1,4 +1,5 @@
 import ./grid { edge, square }
+import ./plan { Room }
 import ./sketch { sketch, small_floor, with_pins }
 import ./survey { survey }
 
@@ -59,4 +60,19 @@ test "neither station takes the water from the other" {
 
 test "no move is advised until a tray has a route" {
   expect column_for(small_floor(9, "#WPZ##", wet: [9]), :wash) is none
+}
+
+test "a counter that fills most of the largest floor is followed to its far end" {
+  var plan = Plan(Room { columns: 30, rows: 14 })
+  plan.put(Piece { kind: :chair, corner: square(3, 12), facing: :east })
+  for y in 0..11 {
+    for x in 0..30 {
+      kind = if y == 10 and x < 4 { piece.stations[x] } else { :worktop }
+      plan.put(Piece { kind, corner: square(x, y) })
+    }
+  }
+
+  // The nearer plumbing is in the middle of the counter, where nobody can reach it.
+  for wet in [square(1, 9), square(29, 10)] { plan.add_plumbing(wet) }
+  expect column_for(plan, :wash) == 30
 }
