@@ -149,3 +149,19 @@ spec fn is_reached(plan: Plan, place: Place) -> Bool {
         and not plan.floor().is_cut_off(place.front().stand, wash.tray_spot().stand)
     })
 }
+
+pub proof fn a_station_is_on_a_place(plan: Plan, station: Piece) {
+  require plan.pieces.has(station) and station.kind.is_station()
+  require station.tray_spot().is_free(plan.floor())
+  require any wash in plan.pieces {
+    wash.kind == :wash
+      and not plan.floor().is_cut_off(station.tray_spot().stand, wash.tray_spot().stand)
+  }
+
+  claim is_place(plan, Place { corner: station.corner, facing: station.facing })
+
+  place = Place { corner: station.corner, facing: station.facing }
+  prove place.front() == station.tray_spot()
+  prove top_of(plan).is_walk([station.corner], station.corner, station.corner)
+  prove is_joined(plan, station) and is_place_of(plan, station, place)
+}

@@ -218,7 +218,7 @@ test "the move to water is the model's, and has just the routes that my plan has
     expect (found is none) == (choice is none)
     (some(move), some(places)) = (found, choice) else continue
     expect move.after == model_plan(plan, places) and move.place.corner == places[index].corner
-    expect move.moved == stations.filter(kind => move.after.find(kind) != plan.find(kind))
+    expect move.moved() == stations.filter(kind => move.after.find(kind) != plan.find(kind))
 
     after = survey(move.after)
     expect after.routes.trays.map(route => route.chair)

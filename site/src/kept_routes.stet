@@ -160,6 +160,40 @@ proof fn nothing_stops_the_visitors(before: Plan, after: Plan, route: Route) {
   prove not is_out_of_reach(after.floor(), entrance.corner, route.chair)
 }
 
+// Once a tray has a route, each station can be reached from Wash.
+pub proof fn trays_link_the_stations(mine: Survey) {
+  require not mine.routes.trays.is_empty()
+  claim any wash in mine.plan.pieces {
+    wash.kind == :wash
+      and (every station in mine.plan.pieces {
+        if station.kind.is_station() { is_linked(mine.plan.floor(), station, wash) }
+      })
+  }
+
+  (route, floor) = (mine.routes.trays[0], mine.sorted.floor())
+  prove is_circuit(mine.sorted, route)
+  (wash, pack, sterilizer, store) =
+    (route.legs[0].to, route.legs[1].to, route.legs[2].to, route.legs[3].to)
+  hub = wash.tray_spot().stand
+  prove floor.is_walk([hub], hub, hub)
+  walks_join(floor, hub, pack.tray_spot().stand, sterilizer.tray_spot().stand)
+  walks_join(floor, hub, sterilizer.tray_spot().stand, store.tray_spot().stand)
+  walks_go_both_ways(floor, hub, pack.tray_spot().stand)
+  walks_go_both_ways(floor, hub, sterilizer.tray_spot().stand)
+  walks_go_both_ways(floor, hub, store.tray_spot().stand)
+  prove is_linked(floor, wash, wash)
+    and is_linked(floor, pack, wash)
+    and is_linked(floor, sterilizer, wash)
+    and is_linked(floor, store, wash)
+  prove every station in mine.sorted.pieces {
+    if station.kind.is_station() { is_linked(floor, station, wash) }
+  }
+
+  prove every piece: Piece { mine.sorted.pieces.has(piece) == mine.plan.pieces.has(piece) }
+  prove are_alike(floor, mine.plan.floor())
+  alike_floors_have_the_same_walks(floor, mine.plan.floor())
+}
+
 proof fn alike_floors_have_the_same_walks(a: Floor, b: Floor) {
   require are_alike(a, b)
   claim every from: Square, to: Square { a.is_cut_off(from, to) == b.is_cut_off(from, to) }

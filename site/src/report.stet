@@ -72,7 +72,7 @@ view MoveButton(survey: Survey, station: Piece) {
   fn make_move() {
     move = copy (@advice else return)
     if not editor.adopt(move.after) { return }
-    toasts.show("Moved {wording.names_of(move.moved)}.", kind: :success)
+    toasts.show("Moved {wording.names_of(move.moved())}.", kind: :success)
   }
 
   if @advice is some(move) {

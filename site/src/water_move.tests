@@ -16,7 +16,7 @@ fn usual_counter(wet: [Int]) -> Plan { small_floor(9, "#WPZS#", wet) }
 
 test "Wash goes to the nearest plumbing, and what stood there takes its square" {
   move = try move_of(usual_counter([11, 14]), :wash)
-  expect move.after == small_floor(9, "#PWZS#", wet: [11, 14]) and move.moved == [:wash, :pack]
+  expect move.after == small_floor(9, "#PWZS#", wet: [11, 14]) and move.moved() == [:wash, :pack]
 }
 
 test "a tie goes to the place furthest left, and then to the highest" {
@@ -55,7 +55,7 @@ test "neither station takes the water from the other" {
   plan.set_sterilizer_plumbed(true)
   expect column_for(plan, :sterilize) is none
   plan.add_plumbing(square(10, 0))
-  expect move_of(plan, :sterilize)?.moved == [:pack, :sterilize]
+  expect move_of(plan, :sterilize).map(it => it.moved()) == [:pack, :sterilize]
 }
 
 test "no move is advised until a tray has a route" {
