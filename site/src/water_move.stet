@@ -69,13 +69,7 @@ fn nearest_water(plan: Plan, station: Piece) -> Place? {
       and not staying.any(piece => piece.corner == place.corner)
   )
   prove every place: Place { free.has(place) == can_take(plan, station, place) }
-  (floor, front) = (plan.floor(), station.tray_spot().stand)
-  nearest = try nearest_of(floor, front, free)
-  prove every rival: Place {
-    if free.has(rival) { is_as_near(floor, front, nearest, rival) }
-  }
-
-  nearest
+  nearest_of(plan.floor(), station.tray_spot().stand, free)
 }
 
 fn nearest_of(floor: Floor, front: Square, places: [Place]) -> Place? {
