@@ -106,6 +106,10 @@ layout too, since it's claimed of every `Survey`. (`survey.stet`)
   (`best_counter.stet`)
 - A chair that has a tray's or a visitor's route in your plan has one with the best counter too.
   (`best_counter.stet`, `kept_routes.stet`)
+- A move to water is found just when a tray has a route, the station lacks its water, and there's a
+  place that it can take. It's to the nearest such place, with ties as described above. The station
+  ends up there, on plumbing, what stood there takes its square, and nothing else changes. No pinned
+  station moves, none loses its water, and every chair keeps its routes. (`water_move.stet`)
 - Two plans with the same room, pieces, partitions, plumbing, pins and sterilizer switch get the same
   routes, conflicts, double-backs and totals, whatever order they were drawn in. (`survey.stet`)
 - Pieces stay inside the walls and never overlap, no partition runs through one, and there's at most
@@ -133,6 +137,9 @@ A search gives no result unless its workers have tried every allowed arrangement
   any change ends its search. So are the limit of 12 places, and all that its card shows.
 - That the longest search ends, can be stopped, and leaves the page drawing, with real workers.
   (`test/search_in_workers.mjs`)
+- That the water warning's button names the move's square and makes that move, once and as one step
+  to undo, and which stations the page says were moved. The move is compared with a slow model too.
+- The dashes of a floor with no route, and that the table's headings line up in print.
 - Which reason the table gives when a swap has several, and that a pin goes with its station and is
   marked on each drawing.
 - That Sterilize's entry says how much is also counted at Pack, where the total is less than the
@@ -208,6 +215,7 @@ All of it is in `site/src`.
 | Routes | `floor`, `lane`, `traffic`, `routes`, and `route_rules` for what's claimed of them |
 | What's found | `stretch`, `conflicts`, `double_back`, `survey`, `swaps`, `wording` |
 | The best counter | `counter`, `arrangement` and `best_counter` have the rules, `kept_routes` a proof, and `search` the state |
+| The move to water | `water_move` has the rules, and `report` the button |
 | Editing | `arrange` and `gesture` have the rules, and `office` and `editor` the state |
 | Drawing | `shapes`, `journey`, `furniture`, `drawing`, `playback` |
 | The page | `app`, `board`, `toolbar`, `plan_menus`, `report`, `itineraries`, `comparison`, `search_bar`, `swap_table`, `notes` |
