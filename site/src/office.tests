@@ -125,7 +125,7 @@ test "a browser that can't save still replaces my plan, and has it after a reloa
   tab.click("Swap Pack and Sterilize")
   tab.set_storage_full(true)
   start_from(tab, "An empty floor")
-  expect totals(tab) == ["0", "0.0 m", "0.0 m"] and offers_previous(tab)
+  expect totals(tab) == ["–", "–", "0.0 m"] and offers_previous(tab)
   tab.reload()
   expect totals(tab) == swapped_totals
 }
