@@ -71,45 +71,52 @@ server. It's written in Stet, whose pages are experimental, and it has only been
 ## The rules
 
 **Proved,** for every plan. What's said of routes, conflicts and totals holds for each suggested
-layout too, since it's claimed of every `Survey`. (`survey.stet`)
+layout too. (`survey.stet`)
 
 - Every tray route leaves a chair, stops at Wash, Pack, Sterilize and Store in that order, and comes
-  back to the same chair. It's used up to the sterilizer, and clean after it. (`route_rules.stet`)
+  back to the same chair. It's a used tray until the sterilizer, and a clean one after it.
+  (`route_rules.stet`)
 - Every visitor starts at the entrance, calls at the desk if there is one, and goes on from there to
   the chair. At each, they stop on the free side that's nearest on foot. (`route_rules.stet`)
 - Each leg of any route is a shortest walk between its ends, and goes through no wall, partition or
   furniture. Nobody reaches a piece over a partition. (`floor.stet`, `plan.stet`)
 - Each chair has one tray route and one visitor's route, unless that route can't be walked. Then a
   reason is recorded, and the obstacle that it names is really there. (`route_rules.stet`)
-- Each step that two kinds of route take is in exactly one stretch, and no other step is. A stretch
-  is joined up, and no two stretches share a square. Any other square where two kinds meet is one
-  crossing, unless it's a handover at a chair or the sterilizer. (`conflicts.stet`, `stretch.stet`)
+- Where different kinds of traffic (used trays, clean trays and visitors) take the same steps, each
+  continuous stretch is one conflict, and each step counts once. Any other square where they meet is
+  one crossing, unless all that happens there is that one tray ends and another begins, at a chair
+  or the sterilizer. (`conflicts.stet`, `stretch.stet`)
 - Pack or Sterilize is reported as doubling back just when it's on no shortest walk between its
   neighbors in the sequence, provided that all three can be reached. Its length is half of the extra
   walk, round partitions and furniture. (`double_back.stet`)
-- No step back counts twice. The total of doubling back is the turns added together, but never more
-  than the walk from Pack to Sterilize, which both lie on. Nor is it less than either turn.
+- The total of doubling back is the lengths at Pack and at Sterilize added together. So that no step
+  counts twice, it's capped at the walk between those two. It's never less than either length.
   (`double_back.stet`, `survey.stet`)
 - The other totals are those of these routes and conflicts. The list of findings has each conflict
-  and turn once, with its whole length. (`survey.stet`, `wording.stet`)
-- There's always a warning if there's no chair, if a chair lacks a route, or if a station lacks its
-  water. There's a warning for the swaps just when a chair of your plan lacks a route.
+  and each doubling back once, with its whole length. (`survey.stet`, `wording.stet`)
+- There's at least one warning if there's no chair, if a chair lacks a route, or if a station lacks
+  its water. That each fault gets its own warning, and that none is a false alarm, is only tested.
+  (`wording.stet`)
+- The swaps have a warning of their own just when a chair of your plan lacks a route.
   (`wording.stet`)
 - Each of the six swaps is tried once. A suggestion is your plan with just those two stations
   swapped. In it no pinned station moves, and a station that needs water either stays where it was
-  or lands on plumbing. A swap is ruled out only for those, or for a missing station, and the reason
-  is true. The suggestions are ranked as described below. (`swaps.stet`, `survey.stet`)
+  or lands on plumbing. A swap is ruled out only for a pin, for water or for a missing station, and
+  the reason given is true. The suggestions are ranked as "What the brief left open" says.
+  (`swaps.stet`, `survey.stet`)
 - The counter's places, and the way that a station faces on each, are as described above. Each
   allowed arrangement is counted once, and no other is. (`counter.stet`, `arrangement.stet`)
-- The best counter is an allowed arrangement, and no allowed arrangement ranks ahead of it. It moves
-  no pinned station, and takes none that needs water to a square without plumbing.
-  (`best_counter.stet`)
+- The best counter is an allowed arrangement. It moves no pinned station, and takes none that needs
+  water to a square without plumbing. No allowed arrangement beats it in the search's own ranking.
+  That this is the swaps' ranking, with water first, is only tested. (`best_counter.stet`)
 - A chair that has a tray's or a visitor's route in your plan has one with the best counter too.
   (`best_counter.stet`, `kept_routes.stet`)
 - A move to water is found just when a tray has a route, the station lacks its water, and there's a
-  place that it can take. It's to the nearest such place, with ties as described above. The station
-  ends up there, on plumbing, what stood there takes its square, and nothing else changes. No pinned
-  station moves, none loses its water, and every chair keeps its routes. (`water_move.stet`)
+  place with plumbing that it can take. It's to the nearest such place, with ties as described above.
+  (`water_move.stet`)
+- That move puts the station on that place, and what stood there on the square that it left. Nothing
+  else changes. No pinned station moves, no station loses the water that it needs, and every chair
+  keeps its routes. (`water_move.stet`)
 - Two plans with the same room, pieces, partitions, plumbing, pins and sterilizer switch get the same
   routes, conflicts, double-backs and totals, whatever order they were drawn in. (`survey.stet`)
 - Pieces stay inside the walls and never overlap, no partition runs through one, and there's at most
@@ -130,9 +137,10 @@ A search gives no result unless its workers have tried every allowed arrangement
 - That the page shows the proved values: the report, the drawings, the table, the sentence that
   names the best swap, and the plan that **Use this** makes. These are read back for the first
   example, and for four floors with up to eight chairs.
-- Which of two arrangements wins a tie, that your own is always among them, that the best is shown
-  just when it beats yours, and that it leaves worktops behind, changes no other piece and opens no
-  new route. These are compared with a slow model on random counters. (`counter_model.tests`)
+- How arrangements are ranked, ties included, that your own is always among them, that the best is
+  shown just when it beats yours, and that it leaves worktops behind, changes no other piece and
+  opens no new route. These are compared with a slow model on random counters.
+  (`counter_model.tests`)
 - That a best counter is only shown, printed or used for the plan that it was found for, and that
   any change ends its search. So are the limit of 12 places, and all that its card shows.
 - That the longest search ends, can be stopped, and leaves the page drawing, with real workers.
