@@ -55,6 +55,57 @@ fn tab_with_previous() -> BrowserTab {
   tab
 }
 
+const changed_totals: List<Text> = ["2", "0.6 m", "0.0 m"]
+
+// A tab that shows a changed "Two corridors", with the swapped floor as its previous plan.
+fn tab_with_two_plans() -> BrowserTab {
+  tab = open_tab("/")
+  tab.click("Swap Pack and Sterilize")
+  start_from(tab, "Two corridors")
+  tab.click("Sterilizer needs water")
+  tab
+}
+
+fn figures(tab: BrowserTab) -> List<Text> { tab.texts(css(".layout:first-child .value")) }
+
+test "a look at my previous plan can be undone and redone, and a reload loses neither plan" {
+  tab = tab_with_two_plans()
+  (swapped, changed) = (swapped_totals + ["36.0 m"], changed_totals + ["40.8 m"])
+  start_from(tab, previous_plan)
+  tab.click("Undo")
+  is_redone = each(false, true)
+  if is_redone { tab.click("Redo") }
+  tab.reload()
+  expect figures(tab) == if is_redone { swapped } else { changed }
+  start_from(tab, previous_plan)
+  expect figures(tab) == if is_redone { changed } else { swapped }
+}
+
+test "undoing Start from or Open puts back the previous plan" {
+  tab = tab_with_two_plans()
+  if each(false, true) {
+    open_file(tab, json.encode(counter_at(11, 17, 12, 14)))
+  } else {
+    start_from(tab, "An empty floor")
+  }
+
+  tab.click("Undo")
+  expect totals(tab) == changed_totals
+  start_from(tab, previous_plan)
+  expect totals(tab) == swapped_totals
+}
+
+test "undoing the first replacement leaves no previous plan, until it's redone" {
+  tab = open_tab("/")
+  tab.click("Swap Pack and Sterilize")
+  start_from(tab, "Two corridors")
+  tab.click("Undo")
+  expect not offers_previous(tab)
+  tab.click("Redo")
+  start_from(tab, previous_plan)
+  expect totals(tab) == swapped_totals
+}
+
 test "an example that's changed and changed back by hand doesn't push my plan out" {
   tab = tab_with_previous()
 
