@@ -3,7 +3,7 @@ import json
 import random
 import test_tabs { BrowserTab, css, open_tab }
 import ./acting { drag, open_file, open_plan, start_from, totals }
-import ./sketch { counter_at, floor_of }
+import ./sketch { counter_at, floor_of, with_pins }
 
 with test_tabs
 
@@ -19,6 +19,12 @@ fn offers_previous(tab: BrowserTab) -> Bool {
 
 fn saved_plan(tab: BrowserTab) -> Plan {
   json.decode<Plan>(tab.stored(:local, "instrument-routes") else panic("nothing is saved"))
+}
+
+// My plan and my previous plan, as a reload would find them.
+fn saved_plans(tab: BrowserTab) -> (Plan, Plan?) {
+  kept = tab.stored(:local, "instrument-routes-previous") else "null"
+  (saved_plan(tab), json.decode<Plan?>(kept))
 }
 
 test "my plan comes back after a look at the examples or a file, and a reload" {
@@ -193,45 +199,116 @@ test "a browser with room for just one plan keeps mine" {
   )
   start_from(tab, "Two corridors")
   expect tab.is_visible("This browser has no room to keep your plan, so it hasn't been replaced.")
+  expect not offers_previous(tab) and tab.is_disabled("Redo")
   tab.reload()
   expect totals(tab) == swapped_totals
+}
+
+// Leaves less room than any two of the next test's plans differ by.
+fn fill_storage(tab: BrowserTab) {
+  used = tab.stored_keys(:local).sum(key => key.size + (tab.stored(:local, key) else "").size)
+  tab.store(:local, "filler", "x".repeat(5 * 1024 * 1024 - used - 200))
+}
+
+fn size_of(plans: (Plan, Plan?)) -> Int { json.encode(plans.0).size + json.encode(plans.1).size }
+
+test "a replacement, its Undo or its Redo saves both plans if they fit, and otherwise neither" {
+  set_time_limit(120s)
+
+  // These are three plans of mine, from the smallest to the largest.
+  plans: List<Plan> = [
+    floor_of([(:chair, 3, 3)], []),
+    counter_at(11, 17, 12, 14),
+    with_pins(Example.narrow_floor.plan(), [:wash]),
+  ]
+  (first, second) = each((0, 1), (0, 2), (1, 0), (1, 2), (2, 0), (2, 1))
+  (kept, mine) = (plans[first], plans[second])
+  is_brought_back = each(false, true)
+  other = if is_brought_back { kept } else { plans[3 - first - second] }
+  tab = open_plan(kept)
+  open_file(tab, json.encode(mine))
+
+  // Only Chromium's storage fills up, and a question about layout moves the test there.
+  _ = tab.bounding_box(css("#surface"))
+  last_step = each(0..3)
+  for step in 0..=last_step {
+    before = saved_plans(tab)
+    after: (Plan, Plan?) = if step == 1 { (mine, kept) } else { (other, mine) }
+    if step == last_step { fill_storage(tab) }
+
+    match step {
+      0 if is_brought_back => start_from(tab, previous_plan)
+      0 => open_file(tab, json.encode(other))
+      1 => tab.click("Undo")
+      else => tab.click("Redo")
+    }
+
+    fits = step < last_step or size_of(after) <= size_of(before)
+    expect saved_plans(tab) == if fits { after } else { before }
+  }
+}
+
+test "Undo doesn't overwrite a previous plan that another tab has kept" {
+  tab = tab_with_two_plans()
+  start_from(tab, "An empty floor")
+  newer = counter_at(11, 17, 12, 14)
+  tab.store(:local, "instrument-routes-previous", json.encode(newer), is_heard: each(false, true))
+  tab.press("ctrl+z")
+  expect saved_plans(tab) == (Example.empty_floor.plan(), some(newer)) and tab.is_disabled("Undo")
 }
 
 type Step = start | open_example | open_mine | bring_back | edit_plan | undo | redo | reload
 
 // Each step redraws the page, so this takes a fixed number of them.
-test "after any steps and a reload, the last plan of mine that was replaced comes back" {
+test "the last plan of mine that was replaced is kept, and Undo and Redo bring back both plans" {
   set_time_limit(120s)
   tab = open_plan(counter_at(12, 11, 17, 14))
-  var dice = random.new(u32(each(0..12))), last_replaced: Plan? = none
+  var dice = random.new(u32(each(0..12))), expected = saved_plans(tab)
+  var earlier = List<(Plan, Plan?)>(), later = List<(Plan, Plan?)>()
   for _ in 0..16 {
     (step, example) =
       (Step.all[dice.below(Step.all.size)], Example.all[dice.below(Example.all.size)])
-    before = saved_plan(tab)
+    var plan = copy expected.0
     match step {
-      :start => start_from(tab, example.label)
-      :open_example => open_file(tab, json.encode(example.plan()))
-      :open_mine => open_file(tab, json.encode(counter_at(11, 17, 12, 14)))
-      :bring_back => if last_replaced is some(plan) {
-        start_from(tab, previous_plan)
-        expect saved_plan(tab) == plan
+      :start => {
+        plan = example.plan()
+        start_from(tab, example.label)
       }
-      :edit_plan => tab.click("Sterilizer needs water")
+      :open_example | :open_mine => {
+        plan = if step == :open_mine { counter_at(11, 17, 12, 14) } else { example.plan() }
+        open_file(tab, json.encode(plan))
+      }
+      :bring_back => if expected.1 is some(kept) {
+        plan = kept
+        start_from(tab, previous_plan)
+      }
+      :edit_plan => {
+        plan.set_sterilizer_plumbed(not plan.is_sterilizer_plumbed)
+        tab.click("Sterilizer needs water")
+      }
       :undo => tab.press("ctrl+z")
       :redo => tab.press("ctrl+shift+z")
       :reload => tab.reload()
     }
 
-    if step is :start | :open_example | :open_mine | :bring_back
-        and saved_plan(tab) != before
-        and Example.all.all(it => it.plan() != before) {
-      last_replaced = before
+    match step {
+      :undo => if earlier.pop() is some(plans) { later.push(replace(edit expected, plans)) }
+      :redo => if later.pop() is some(plans) { earlier.push(replace(edit expected, plans)) }
+      :reload => (earlier, later) = ([], [])
+      else => if plan != expected.0 {
+        is_kept = step != :edit_plan and Example.all.all(it => it.plan() != expected.0)
+        kept = copy if is_kept { some(expected.0) } else { expected.1 }
+        earlier.push(replace(edit expected, (plan, kept)))
+        later.clear()
+      }
     }
+
+    expect saved_plans(tab) == expected
   }
 
   tab.reload()
-  expect offers_previous(tab) == (last_replaced is not none)
-  if last_replaced is some(plan) {
+  expect offers_previous(tab) == (expected.1 is not none)
+  if expected.1 is some(plan) {
     start_from(tab, previous_plan)
     expect saved_plan(tab) == plan
   }
