@@ -32,7 +32,8 @@ server. It's written in Stet, whose pages are experimental, and it has only been
   missed another's work, it drops your next change, shows the newer plan and says so.
 - When **Start from** or **Open** replaces a plan of your own with a different one, yours is kept in
   the browser, and **Start from** offers it as "My previous plan". Only the latest is kept, and
-  never an unchanged example or the unchanged empty floor.
+  never an unchanged example or the unchanged empty floor. Undo also puts back the previous plan
+  that there was before, or none if there was none, and Redo keeps the replaced plan again.
 - A smaller floor drops the partitions and plumbing that no longer fit. The page says so at once,
   and Undo brings them back.
 - A station that's put on a worktop faces as the worktop did, or else turns to a free side.
@@ -161,7 +162,9 @@ A search gives no result unless its workers have tried every allowed arrangement
 - That the same floor gets the same swaps in the same order, and the same letters, names, warnings
   and picture. Random floors are redrawn in random orders and compared.
 - What each drag, key and button does to the plan, saving and undo, and all the wording.
-- That the last plan of yours that was replaced comes back, after random steps and a reload.
+- That the last plan of yours that was replaced is kept, and that Undo and Redo bring back both
+  plans. What's saved is compared with a model after each of many random steps, and is checked in a
+  browser that's nearly full. (`office.tests`)
 
 **Limits.**
 
@@ -208,10 +211,10 @@ A search gives no result unless its workers have tried every allowed arrangement
   of conflicts, and then the distance that trays are carried.
 - A plan is unchanged if it's the same floor with the same pins and chairs' numbers. So an empty
   floor that you've resized is a plan of your own, and so is an example with a pin.
-- Choosing "My previous plan" keeps the plan that it replaces in turn. Undo and Redo never change
-  which plan is kept, so if you undo that choice, it's Redo that brings the older plan back.
-- If the browser has room to save the new plan but not to keep yours as well, yours isn't replaced,
-  and the page says so.
+- Choosing "My previous plan" keeps the plan that it replaces in turn.
+- If the browser has room for just one of the two changes, to your plan and to "My previous plan",
+  and a reload would then lose a plan, neither is made, and the page says so. That goes for Undo and
+  Redo too.
 
 ## The code
 

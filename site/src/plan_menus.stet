@@ -6,7 +6,7 @@ import uploads
 import widgets/menus
 import widgets/toasts
 import ./editor
-import ./examples { Example, is_example }
+import ./examples { Example }
 import ./grid { meters }
 import ./office
 import ./plan { Columns, Plan, Room, Rows, least_columns, least_rows, most_columns, most_rows }
@@ -27,20 +27,10 @@ pub view ExampleMenu() {
 }
 
 fn replace_plan(plan: Plan) {
-  replaced = copy office.current
-  if not editor.adopt(plan) or plan == replaced { return }
-
-  is_worth_keeping = not is_example(replaced) and not replaced.looks_like(plan)
-  if is_worth_keeping and not office.keep_as_previous(replaced) {
-    editor.undo()
-    toasts.show(
-      "This browser has no room to keep your plan, so it hasn't been replaced.",
-      kind: :error,
-    )
-    return
+  editor.choose_tool(:move)
+  if office.replace_with(plan) {
+    toasts.show("Your plan has been replaced. Undo brings it back.")
   }
-
-  toasts.show("Your plan has been replaced. Undo brings it back.")
 }
 
 pub view SizePopover() {
