@@ -1,0 +1,39 @@
+#!/usr/bin/env node
+// A page test can't see where a sheet of paper ends. So this prints the built site on A4.
+import assert from "node:assert/strict";
+import { close, openPlan } from "./support/chromium.mjs";
+import { findBestCounter, piece, print, printLayouts } from "./support/printing.mjs";
+
+function deepFloor(columns, hasEntrance = true) {
+  const counter = ["wash", "sterilize", "pack", "store"].map((kind, index) => piece(kind, index + 1, 1));
+  const chairs = [3, 6, 9].map(row => piece("chair", 3, row, "east"));
+  const entrance = hasEntrance ? [piece("entrance", 1, 14)] : [];
+  return { room: { columns, rows: 14 }, pieces: [...counter, ...chairs, ...entrance], plumbing: [counter[0].corner] };
+}
+
+try {
+  // A new browser shows "The narrow floor".
+  const example = await print("#swaps :is(h2, .value, tbody tr)");
+  assert.equal(example.sheets, 3);
+  assert.deepEqual(example.parts.map(it => it.sheet), Array(1 + 12 + 6).fill(2));
+
+  await openPlan(deepFloor(6));
+  assert.deepEqual(await printLayouts("3.6 by 8.4 m"), [
+    "Would swapping two stations help?", "Yes. The best is to swap Pack and Sterilize.",
+    "As drawn", "1", "5.4 m", "0.6 m", "32.4 m",
+    "Swap Pack and Sterilize", "1", "5.4 m", "0.0 m", "28.8 m",
+    "Swap Sterilize and Store", "1", "6.0 m", "0.6 m", "28.8 m",
+  ]);
+
+  for (const columns of [6, 7, 8]) {
+    await openPlan(deepFloor(columns));
+    await printLayouts(`${columns} columns`);
+    await openPlan(deepFloor(columns));
+    await findBestCounter();
+    assert.equal((await printLayouts(`${columns} columns, searched`))[12], "Best counter");
+    await openPlan(deepFloor(columns, false));
+    assert.match((await printLayouts(`${columns} columns, with a warning`))[2], /^Some routes can't be walked/);
+  }
+} finally {
+  await close();
+}
