@@ -2,7 +2,7 @@
 // A page test can't see where a sheet of paper ends. So this prints the built site on A4.
 import assert from "node:assert/strict";
 import { close, openPlan } from "./support/chromium.mjs";
-import { findBestCounter, piece, print, printLayouts } from "./support/printing.mjs";
+import { findBestCounter, piece, print, printLayouts, printTallestLayouts } from "./support/printing.mjs";
 
 function deepFloor(columns, hasEntrance = true) {
   const counter = ["wash", "sterilize", "pack", "store"].map((kind, index) => piece(kind, index + 1, 1));
@@ -33,6 +33,11 @@ try {
     assert.equal((await printLayouts(`${columns} columns, searched`))[12], "Best counter");
     await openPlan(deepFloor(columns, false));
     assert.match((await printLayouts(`${columns} columns, with a warning`))[2], /^Some routes can't be walked/);
+  }
+
+  // A drawing's height goes by the floor's shape. slow/print_every_size.mjs has the rest of them.
+  for (const columns of [6, 8, 12, 30]) {
+    for (const rows of [3, 10, 14]) await printTallestLayouts(columns, rows);
   }
 } finally {
   await close();

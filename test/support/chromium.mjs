@@ -20,7 +20,7 @@ const profile = mkdtempSync(join(tmpdir(), "planner-"));
 const browser = spawn(
   process.env.CHROME_PATH ?? "chromium",
   ["--headless", "--no-sandbox", "--remote-debugging-pipe", `--user-data-dir=${profile}`],
-  { stdio: ["ignore", "ignore", "ignore", "pipe", "pipe"], timeout: 240_000 },
+  { stdio: ["ignore", "ignore", "ignore", "pipe", "pipe"], timeout: 900_000 },
 );
 const closed = once(browser, "close");
 

@@ -1,6 +1,6 @@
 // Prints the page to a PDF, and finds out what landed on which sheet.
 import assert from "node:assert/strict";
-import { command, inPage } from "./chromium.mjs";
+import { command, inPage, openPlan } from "./chromium.mjs";
 
 export const piece = (kind, column, row, facing = "south") => ({ kind, corner: { x: column - 1, y: row - 1 }, facing });
 
@@ -41,4 +41,20 @@ export async function printLayouts(name) {
   const tops = parts.filter(it => it.tag === "svg").map(it => it.top);
   assert.deepEqual(tops, [tops[0], tops[0], tops[0]], `${name} doesn't have its layouts side by side`);
   return parts.filter(it => it.tag !== "svg").map(it => it.text);
+}
+
+// Prints a floor of this size with its cards at their tallest, with and without a warning. Wash is
+// dry, which adds a figure, and the best counter adds a line to the heading and one to its card.
+export async function printTallestLayouts(columns, rows) {
+  const pieces = [
+    piece("wash", 1, 1), piece("pack", 2, 1), piece("worktop", 3, 1), piece("chair", 4, 1, "east"),
+    piece("sterilize", 1, 3, "north"), piece("store", 2, 3, "north"),
+  ];
+  for (const entrance of [[piece("entrance", 3, 3)], []]) {
+    await openPlan({ room: { columns, rows }, pieces: [...pieces, ...entrance], plumbing: [pieces[2].corner] });
+    await findBestCounter();
+    const texts = await printLayouts(`A floor of ${columns} by ${rows} squares`);
+    assert(texts.includes("Best counter"));
+    assert.equal(texts.some(it => it.startsWith("Some routes")), entrance.length === 0);
+  }
 }
