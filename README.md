@@ -18,6 +18,8 @@ server. It's written in Stet, whose pages are experimental, and it has only been
   Going over either again takes it away.
 - Each conflict has a letter on the plan and in the list. Below, the two best swaps stand beside
   your plan, above a table of all six. **Print** puts all of that on paper, in the light colors.
+  For every size of floor, one A4 sheet has the swaps' heading, the verdict, any warning, and the
+  layouts side by side, each with its name, drawing and figures. The table may follow on the next.
 - A floor with no route at all, of a tray or a visitor, has a dash for Conflicts and Shared floor.
 - Swaps are advised once one tray has a route. If any chair lacks its tray's or its visitor's route,
   a warning above the layouts names the chair and what's left out, on screen and on the same sheet.
@@ -155,6 +157,8 @@ A search gives no result unless its workers have tried every allowed arrangement
   turns' sum. Along straight counters, the total is also compared with a count of retraced steps.
 - That the swaps' warning is shown, names the right chairs and routes for every layout, and fits on
   one A4 sheet with their figures and the best counter.
+- That the layouts are whole and side by side on one sheet, in PDFs that Chromium prints.
+  (`test/print_sheets.mjs`, and `slow/print_every_size.mjs` for all 300 sizes, which is run by hand)
 - That the print view looks the same in dark mode as in light. (`test/print_colors.sh`)
 - That nothing panics, on random floors and on a corridor that winds through the largest one.
 - Which of several equally short walks is taken, and which kinds of traffic a conflict's entry names

@@ -34,6 +34,7 @@
   :root { color-scheme: light; --font-size: 11px; --spacing: 3px; font-size: 12px; }
   main.flow > section { margin-block: 0; padding-block: 0; border: none; }
   main.flow > section.notes { margin-block-start: 5mm; }
+  .swap-table { break-inside: avoid; }
   .swap-table td { height: auto; padding-block: 3px; }
   /* On paper the arrow that sorts would follow its heading, and push it left of the figures. */
   .swap-table th svg { display: none; }

@@ -25,6 +25,9 @@ try {
     "Swap Sterilize and Store", "1", "6.0 m", "0.6 m", "28.8 m",
   ]);
 
+  await openPlan(deepFloor(6));
+  assert.deepEqual((await print("#swaps tbody tr")).parts.map(it => it.sheet), Array(6).fill(3));
+
   for (const columns of [6, 7, 8]) {
     await openPlan(deepFloor(columns));
     await printLayouts(`${columns} columns`);

@@ -41,6 +41,9 @@ dd { margin: 0; }
   #swaps { break-before: page; }
   .layout { gap: 0.6rem; padding: 0.7rem; }
 
-  /* A deep floor mustn't push the figures onto a sheet that doesn't have their warning. */
+  /* A sheet has 190 mm, which a deep floor's drawing shares with the heading and the figures. */
+  .layout :global(.drawing) { max-height: 105mm; }
+
+  /* A deep floor mustn't push the table's figures onto a sheet that doesn't have their warning. */
   .alert + .layouts :global(.drawing) { max-height: 58mm; }
 }
