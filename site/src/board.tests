@@ -1,7 +1,10 @@
 import json
 import test_tabs { css, open_tab }
-import ./acting { drag, hint, point, press_at, start_drag, totals }
+import ./acting { drag, hint, open_plan, point, press_at, start_drag, totals }
 import ./examples { Example }
+import ./grid { Direction, square }
+import ./piece { Piece, stations }
+import ./sketch { floor_of }
 
 with test_tabs
 
@@ -102,6 +105,31 @@ test "dragging the washing station off the plumbing is allowed, with a warning" 
   expect tab.texts(css(".report .alert"))
     == ["The washing station needs water, but isn't on plumbing. Move Wash to column 18, row 1"]
   expect tab.count(css(".board .wash.dry")) == 1
+}
+
+test "a station that a worktop is moved onto faces as the worktop did, or else a free side" {
+  (laid, faces, carried) =
+    each((Direction.south, "north", "8.4 m"), (Direction.east, "east", "10.8 m"))
+  var plan = floor_of([(:entrance, 1, 5)], [])
+  plan.put(Piece { kind: :chair, corner: square(10, 0), facing: :north })
+  for offset, kind in stations {
+    plan.put(Piece { kind, corner: square(9 + offset, 7), facing: :north })
+  }
+
+  plan.add_plumbing(square(9, 7))
+  plan.put(Piece { kind: :worktop, corner: square(13, 7), facing: laid })
+
+  tab = open_plan(plan)
+  if each(false, true) {
+    drag(tab, (13.5, 7.5), (12.5, 7.5))
+  } else {
+    tab.press_in("Worktop, column 14, row 8, facing {laid.name}", "left")
+  }
+
+  expect tab.is_visible("Store, column 14, row 8, facing {faces}")
+  expect tab.attribute("Worktop, column 13, row 8, facing north", "aria-pressed") == "true"
+  expect tab.count(css(".alert.warning")) == 0
+  expect tab.texts(css(".layout:first-child .value")) == ["1", "0.0 m", "0.0 m", carried]
 }
 
 test "another tab's change shows here, and can't be undone from here" {
