@@ -1,3 +1,5 @@
+import random
+import ./piece { stations }
 import ./sketch { random_plan, sketch }
 
 fn drag(task: Task, from: (F64, F64), to: (F64, F64)) -> Gesture {
@@ -68,5 +70,57 @@ test "whatever a drag draws, the same drag takes away" (seed: u32, from: (u8, u8
     for _ in 0..2 { _ = stroke.apply(edit plan) }
     expect plan.partitions.keys().all(line => before.partitions.has(line))
     expect plan.plumbing.keys().all(place => before.plumbing.has(place))
+  }
+}
+
+fn drag_onto(moved: Piece, other: Piece) -> Gesture {
+  (from, to) = (moved.corner, other.corner)
+  drag(:move(moved), (F64(from.x) + 0.5, F64(from.y) + 0.5), (F64(to.x) + 0.5, F64(to.y) + 0.5))
+}
+
+// A station and then some worktops, facing any way. The room is small, so most stand by a wall.
+fn scattered_counter(seed: u32) -> Plan {
+  var dice = random.new(seed), plan = Plan(Room { columns: 6, rows: 3 })
+  for kind in [stations[dice.below(4)]] + List.filled(7, Kind.worktop) {
+    (corner, facing) = (square(dice.below(6), dice.below(3)), Direction.all[dice.below(4)])
+    plan.put(Piece { kind, corner, facing }) catch _ { continue }
+    if dice.below(4) == 0 { plan.add_partition(edge(corner, corner.toward(facing))) }
+  }
+
+  plan
+}
+
+test "a station and a worktop change places alike, whichever is dragged or nudged" (seed: u32) {
+  before = scattered_counter(seed)
+  station = before.pieces[0]
+  for index in 1..before.pieces.size {
+    worktop = before.pieces[index]
+    var after = copy before
+    _ = drag_onto(station, worktop).apply(edit after)
+    placed = after.pieces[0]
+    expect placed.corner == worktop.corner
+    expect after.pieces[index] == Piece { ..station, kind: :worktop }
+
+    free = Direction.all.filter(
+      way => Piece { ..placed, facing: way }.tray_spot().is_free(after.floor())
+    )
+    if free.is_empty() or free.has(worktop.facing) {
+      expect placed.facing == worktop.facing
+    } else {
+      expect free.has(placed.facing)
+    }
+
+    // Each move returns the piece that was moved, which stays selected.
+    for (moved, other) in [(0, index), (index, 0)] {
+      (from, to) = (before.pieces[moved], before.pieces[other])
+      var dragged = copy before
+      expect drag_onto(from, to).apply(edit dragged) == after.pieces[moved]
+      expect dragged == after
+
+      way = Direction.all.first_where(it => from.corner.toward(it) == to.corner) else continue
+      var nudged = copy before
+      expect arrange.nudge_piece(edit nudged, moved, way) == after.pieces[moved]
+      expect nudged == after
+    }
   }
 }
