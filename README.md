@@ -38,7 +38,8 @@ server. It's written in Stet, whose pages are experimental, and it has only been
   that there was before, or none if there was none, and Redo keeps the replaced plan again.
 - A smaller floor drops the partitions and plumbing that no longer fit. The page says so at once,
   and Undo brings them back.
-- A station that's put on a worktop faces as the worktop did, or else turns to a free side.
+- A station that takes a worktop's place faces as the worktop did, or else turns to a free side.
+  When the two change places, the plan is the same whichever you moved, by a drag or with the arrows.
 - With keys, Tab reaches each piece, the arrows move it, R turns it, F pins or unpins a station and
   Delete removes it. M, P and W pick a tool, which the arrows aim and Enter uses. Escape lets go,
   Ctrl+Z undoes and Ctrl+Shift+Z redoes. After either, with Move in hand, the piece that has the
@@ -165,7 +166,8 @@ A search gives no result unless its workers have tried every allowed arrangement
   and how far each pair goes together. Both are compared with slow models on random floors.
 - That the same floor gets the same swaps in the same order, and the same letters, names, warnings
   and picture. Random floors are redrawn in random orders and compared.
-- What each drag, key and button does to the plan, saving and undo, and all the wording.
+- What each drag, key and button does to the plan, saving and undo, and all the wording. Random
+  stations and worktops are moved onto each other in all four ways, and the plans compared.
 - That the last plan of yours that was replaced is kept, and that Undo and Redo bring back both
   plans. What's saved is compared with a model after each of many random steps, and is checked in a
   browser that's nearly full. (`office.tests`)

@@ -9,15 +9,28 @@ pub fn move_piece(edit plan: Plan, index: Size, moved: Piece) -> Piece {
   if moved.kind.is_counter()
       and plan.index_at(moved.corner) is some(other)
       and plan.pieces[other].kind.is_counter() {
-    plan.exchange(index, other)
-    if moved.kind.is_station() and plan.pieces[other].kind == :worktop {
-      face_free_side(edit plan, index, moved.facing)
-    }
+    change_places(edit plan, index, other)
   } else {
     plan.put(moved, replacing: index)
   }
 
   plan.pieces[index]
+}
+
+// It makes no difference which of the two was moved, or how.
+fn change_places(edit plan: Plan, first: Size, second: Size) {
+  plan.exchange(first, second)
+  (station, other) = if plan.pieces[first].kind.is_station() {
+    (first, second)
+  } else {
+    (second, first)
+  }
+
+  if plan.pieces[station].kind.is_station() and plan.pieces[other].kind == :worktop {
+    // The worktop now faces as the station did.
+    unturned = Piece { ..plan.pieces[station], facing: plan.pieces[other].facing }
+    face_free_side(edit plan, station, face_inward(plan.room, unturned).facing)
+  }
 }
 
 // A station that's put down on a worktop takes its place, and faces the same way if it can.
