@@ -10,6 +10,10 @@ pub fn open_plan(plan: Plan, browser: Str = "tab") -> BrowserTab {
   tab
 }
 
+pub fn saved_plan(tab: BrowserTab) -> Plan {
+  json.decode<Plan>(tab.stored(:local, "instrument-routes") else panic("nothing is saved"))
+}
+
 pub fn start_from(tab: BrowserTab, label: Str) {
   tab.click("Start from")
   tab.click(label)

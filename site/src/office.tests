@@ -2,7 +2,7 @@
 import json
 import random
 import test_tabs { BrowserTab, css, open_tab }
-import ./acting { drag, open_file, open_plan, start_from, totals }
+import ./acting { drag, open_file, open_plan, saved_plan, start_from, totals }
 import ./sketch { counter_at, floor_of, with_pins }
 
 with test_tabs
@@ -15,10 +15,6 @@ fn offers_previous(tab: BrowserTab) -> Bool {
   is_offered = tab.is_visible(previous_plan)
   tab.press("escape")
   is_offered
-}
-
-fn saved_plan(tab: BrowserTab) -> Plan {
-  json.decode<Plan>(tab.stored(:local, "instrument-routes") else panic("nothing is saved"))
 }
 
 // My plan and my previous plan, as a reload would find them.

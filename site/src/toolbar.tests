@@ -1,5 +1,6 @@
 import test_tabs { css, open_tab }
-import ./acting { drag, hint, point, press_at, start_drag, start_from, totals }
+import ./acting { drag, hint, point, press_at, saved_plan, start_drag, start_from, totals }
+import ./grid { edge, square }
 
 with test_tabs
 
@@ -72,6 +73,31 @@ test "the keys alone can place a piece and draw a partition" {
   before = tab.count(css(".board .partition"))
   for key in ["p", "right", "right", "enter"] { tab.press(key) }
   expect tab.count(css(".board .partition")) == before + 1
+}
+
+const wash = "Wash, column 18, row 1, facing south"
+
+test "after W, the arrows aim and Enter marks plumbing" {
+  tab = open_tab("/")
+  match each("tab", "click", "download", "just opened") {
+    "tab" => tab.focus(wash)
+    "click" => press_at(tab, 17.5, 0.5)
+    "download" => tab.focus("Download")
+    else => {}
+  }
+
+  for key in ["w", "right", "down", "down"] { tab.press(key) }
+  expect tab.count(css(".aim-square")) == 1
+  tab.press("enter")
+  expect tab.count(css(".board .plumbing")) == 4 and saved_plan(tab).plumbing.has(square(1, 1))
+}
+
+test "after P on a page that has just been reloaded, the arrows and Enter draw a partition" {
+  tab = open_tab("/")
+  start_from(tab, "An empty floor")
+  tab.reload()
+  for key in ["p", "right", "enter"] { tab.press(key) }
+  expect saved_plan(tab).partitions.keys() == [edge(square(0, 0), square(1, 0))]
 }
 
 test "a second finger doesn't disturb a drag" {
