@@ -100,6 +100,44 @@ test "after P on a page that has just been reloaded, the arrows and Enter draw a
   expect saved_plan(tab).partitions.keys() == [edge(square(0, 0), square(1, 0))]
 }
 
+test "wherever the focus is, a tool's key does as its button does" {
+  set_time_limit(120s)
+  (key, button) = each(("p", "Partition"), ("w", "Plumbing"))
+  (clicked, tab) = (open_tab("/", browser: "laptop"), open_tab("/"))
+
+  // These are all the kinds of control, but for an open menu, where a letter picks no tool.
+  (opener, control) = each(
+    ("", "Floor"),
+    ("", wash),
+    ("", "Print"),
+    ("", "Move"),
+    ("", "Add chair"),
+    ("", "Sterilizer needs water"),
+    ("", "Clean trays"),
+    ("", "Find the best counter"),
+    ("", "Shared floor"),
+    ("", "Swap Pack and Store"),
+    ("", "Start from"),
+    (wash, "Remove"),
+    ("Floor size", "More length"),
+  )
+  if not opener.is_empty() { tab.press_in(opener, "enter") }
+  tab.press_in(control, key)
+  clicked.click(button)
+  for next in ["right", "down", "down", "enter"] {
+    for each_tab in [tab, clicked] { each_tab.press(next) }
+  }
+
+  expect saved_plan(tab) == saved_plan(clicked) and tab.is_focused("Floor")
+}
+
+test "a tool's key leaves the aim where it is if the floor has the focus" {
+  tab = open_tab("/")
+  tab.focus("Floor")
+  for key in ["p", "right", "down", "down", "w", "enter"] { tab.press(key) }
+  expect saved_plan(tab).plumbing.has(square(1, 1))
+}
+
 test "a second finger doesn't disturb a drag" {
   tab = open_tab("/")
   box = tab.bounding_box(css("#surface"))
