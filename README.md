@@ -44,6 +44,8 @@ server. It's written in Stet, whose pages are experimental, and it has only been
   Delete removes it. M, P and W pick a tool, which the arrows aim and Enter uses. Escape lets go,
   Ctrl+Z undoes and Ctrl+Shift+Z redoes. After either, with Move in hand, the piece that has the
   focus is selected.
+- P and W give the floor the focus, wherever it was. If it was elsewhere, the arrows aim from the top
+  left square. In an open menu, a letter looks for an item and picks no tool.
 
 ## The best counter
 

@@ -2,7 +2,7 @@ import icons { Icon }
 import widgets/shortcuts { Command }
 import widgets/toasts
 import widgets/tooltips
-import ./board { Board, select_focused }
+import ./board { Board, aim_with_keys, select_focused }
 import ./comparison { Comparison }
 import ./drawing { Spotlight }
 import ./editor
@@ -43,6 +43,7 @@ fn run(shortcut: Shortcut) {
   }
 
   if shortcut is :undo | :redo { select_focused() }
+  if shortcut is :pick(tool) and tool != :move { aim_with_keys() }
 }
 
 view Page() {

@@ -125,6 +125,14 @@ pub fn select_focused() {
   editor.select(office.current.pieces.get(index))
 }
 
+// Gives the floor the arrows and Enter. If it didn't have them, the aim starts afresh, as it does
+// after a click on a tool's button, and not from wherever the mouse was left.
+pub fn aim_with_keys() {
+  if Window.find("#surface", "id").any(((_, has_focus)) => has_focus) { return }
+  editor.point_at(none)
+  Window.focus("surface")
+}
+
 fn percent(part: Int, whole: Int) -> F64 { 100.0 * F64(part) / F64(whole) }
 
 // Shows where a gesture will land.
