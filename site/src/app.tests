@@ -1,4 +1,6 @@
 import test_tabs { css, open_tab, wait }
+import ./acting { open_plan }
+import ./sketch { counter_at }
 
 with test_tabs
 
@@ -131,6 +133,18 @@ test "in print, the table's headings end where their figures do, sorted or not" 
 test "the notes explain the best counter and pins" {
   expect open_tab("/").texts(css(".notes dt"))[4..]
     == ["The counter", "Which way a station faces", "The best counter", "Pins and water"]
+}
+
+test "the notes say what the length of doubling back is, on screen and in print" {
+  // The tray goes 5.4 m back to Store. From Pack that's 6.0 m by way of Sterilize, for 4.8 m.
+  tab = open_plan(counter_at(5, 14, 15, 6))
+  tab.set_printing(each(false, true))
+  expect tab.texts(css(".layout:first-child .value")) == ["2", "5.4 m", "0.6 m", "21.6 m"]
+  expect tab.has_text(
+    css(".notes"),
+    "The length is half of the extra walk, compared with going straight from the station before to the station after.",
+  )
+  expect not tab.has_text(css(".notes"), "carried back")
 }
 
 test "the notes explain the move to water" {
