@@ -212,7 +212,8 @@ A search gives no result unless its workers have tried every allowed arrangement
 - A conflict is named after the nearest chair, station, desk or entrance. A tie goes to the one on
   the left, and then to the upper one.
 - The counter doubles back at a station that's on no shortest walk between its two neighbors in the
-  sequence. The length is half of the extra walk, which is how far the tray is carried back.
+  sequence. The length is half of the extra walk, compared with going straight from the station
+  before to the station after.
 - Washing always needs water, and the sterilizer does if you say so. A station has water when its
   own square is marked. You may drag one off the plumbing yourself, and the page then warns you.
 - Swaps are ranked by stations without water, then shared floor plus doubling back, then the number

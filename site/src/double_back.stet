@@ -4,8 +4,8 @@ import ./grid { Square }
 import ./piece { Piece, stations }
 import ./plan { Plan }
 
-// `station` isn't on the way from the station before it to the one after it, so a tray is carried
-// `steps` too far, and the same distance back.
+// `station` isn't on the way from the station before it to the one after it. `steps` is half of
+// the extra walk, compared with going straight between those two.
 pub data DoubleBack { before: Piece, station: Piece, after: Piece, steps: Int }
 
 pub fn find_double_backs(plan: Plan) -> List<DoubleBack> {
@@ -24,7 +24,7 @@ pub fn find_double_backs(plan: Plan) -> List<DoubleBack> {
   found
 }
 
-// How far a tray is carried back in all. Both turns lie on the walk from Pack to Sterilize, one at
+// The length of all the doubling back. Both turns lie on the walk from Pack to Sterilize, one at
 // each end, so whatever they add up to beyond its length is the same steps again.
 pub fn total_steps_back(plan: Plan, turns: [DoubleBack]) -> Int {
   proved require are_double_backs(plan, turns)

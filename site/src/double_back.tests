@@ -12,7 +12,7 @@ test "a counter that runs one way never doubles back" {
   expect turns_along("W.PZ...S") == [] and turns_along("S..Z.P.W") == []
 }
 
-test "each turn is found, with the distance that's walked back" {
+test "each turn is found, with half of its extra walk" {
   expect turns_along("W..Z.P.S") == [(Kind.pack, 2), (:sterilize, 2)]
   expect turns_along("S..WP.Z.") == [(Kind.sterilize, 2)]
   expect turns_along("P..W.Z.S") == [(Kind.pack, 3)]

@@ -23,7 +23,7 @@ pub view Notes() {
         <dt>"Doubling back"</dt>
         <dd>
           "The counter doubles back at a station that isn't on the way from the one before it to the one after. "
-          "The length is how far the tray has to be carried back. "
+          "The length is half of the extra walk, compared with going straight from the station before to the station after. "
           "The total adds the turns together, but is never more than the walk from Pack to Sterilize, so no step counts twice."
         </dd>
       </div>
