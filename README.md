@@ -8,7 +8,7 @@ server. It's written in Stet, whose pages are experimental, and it has only been
     stet run --watch    # serves it at http://127.0.0.1:8080
     stet test --scripts # runs the tests, some of which need Chromium
     stet prove          # proves the claims
-    stet release        # writes the site to site/dist
+    stet release        # writes the site to site/dist, which needs static hosting
 
 ## Using it
 
@@ -21,6 +21,7 @@ server. It's written in Stet, whose pages are experimental, and it has only been
   For every size of floor, one A4 sheet has the swaps' heading, the verdict, any warning, and the
   layouts side by side, each with its name, drawing and figures. The table may follow on the next.
 - A floor with no route at all, of a tray or a visitor, has a dash for Conflicts and Shared floor.
+  One with only visitors' routes shows 0.
 - Swaps are advised once one tray has a route. If any chair lacks its tray's or its visitor's route,
   a warning above the layouts names the chair and what's left out, on screen and on the same sheet.
 - **Find the best counter** tries every allowed arrangement, shows its progress and can be stopped.
@@ -101,7 +102,7 @@ layout too. (`survey.stet`)
 - The other totals are those of these routes and conflicts. The list of findings has each conflict
   and each doubling back once, with its whole length. (`survey.stet`, `wording.stet`)
 - There's at least one warning if there's no chair, if a chair lacks a route, or if a station lacks
-  its water. That each fault gets its own warning, and that none is a false alarm, is only tested.
+  its water. Which warnings there are, and that none is a false alarm, is only tested.
   (`wording.stet`)
 - The swaps have a warning of their own just when a chair of your plan lacks a route.
   (`wording.stet`)
@@ -183,7 +184,8 @@ A search gives no result unless its workers have tried every allowed arrangement
   the largest floor, three chairs and eight places took 2.5 seconds with four cores, and 9 with one.
   Eight chairs and 12 places took half a minute with four.
 - A drag changes the plan when you let go, so that's when it ends a search.
-- A reload clears Undo, and so does a change in another tab.
+- Undo goes back 200 steps. A reload clears it, and so does a change in another tab.
+- If several stations are blocked, only the first is named.
 - A browser that's killed can lose its last minute of saves.
 
 ## What the brief left open

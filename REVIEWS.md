@@ -1,5 +1,8 @@
 # Reviews
 
+Nothing in the two reviews below is still open. Their three bugs are fixed, as are Undo's loss of
+the previous plan and the sentence on doubling back. The owner left the rest as it is.
+
 ## 2027-01-09, at 32299d1
 
 One small bug, in editing. I found no wrong route, figure or advice. Columns and rows count from 1.
