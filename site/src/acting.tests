@@ -1,6 +1,6 @@
 // Steps that the page tests share. Those that point work on a floor of 20 by 8 squares.
 import json
-import test_tabs { BrowserTab, css, open_blank_tab }
+import test_tabs { BrowserTab, css, open_blank_tab, wait }
 import ./plan { Plan }
 
 pub fn open_plan(plan: Plan, browser: Str = "tab") -> BrowserTab {
@@ -45,3 +45,21 @@ pub fn press_at(tab: BrowserTab, x: F64, y: F64) { drag(tab, (x, y), (x, y)) }
 pub fn totals(tab: BrowserTab) -> List<Text> { tab.texts(css(".totals dd")) }
 
 pub fn hint(tab: BrowserTab) -> Text { tab.texts(css("#hint"))[0] }
+
+// The figures on a layout's card: conflicts, shared floor, doubling back and trays carried. If my
+// plan has a station without water, the number of those follows.
+pub fn figures(tab: BrowserTab, card: Str = ".layout:first-child") -> List<Text> {
+  tab.texts(css("{card} .value"))
+}
+
+pub fn warnings(tab: BrowserTab) -> List<Text> { tab.texts(css(".report .warning")) }
+
+// Each ends with the button that closes it.
+pub fn notices(tab: BrowserTab) -> List<Text> {
+  tab.texts(css(".toast")).map(it => it.replace(" ×", ""))
+}
+
+pub fn find_best_counter(tab: BrowserTab) {
+  tab.click("Find the best counter")
+  wait(1s)
+}

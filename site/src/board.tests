@@ -2,7 +2,7 @@ import json
 import test_tabs { css, open_tab }
 import ./acting { drag, hint, open_plan, point, press_at, start_drag, totals }
 import ./examples { Example }
-import ./grid { Direction, square }
+import ./grid { Direction, edge, square }
 import ./piece { Piece, stations }
 import ./sketch { floor_of }
 
@@ -130,6 +130,27 @@ test "a station that a worktop is moved onto faces as the worktop did, or else a
   expect tab.attribute("Worktop, column 13, row 8, facing north", "aria-pressed") == "true"
   expect tab.count(css(".alert.warning")) == 0
   expect tab.texts(css(".layout:first-child .value")) == ["1", "0.0 m", "0.0 m", carried]
+}
+
+test "if a worktop's front is blocked, a station keeps its own facing, unless that's to a wall" {
+  set_time_limit(120s)
+  (faced, column, laid, faces) = each(
+    (Direction.west, 10, Direction.south, "west"),
+    (Direction.south, 10, Direction.south, "north"),
+    (Direction.east, 20, Direction.east, "west"),
+  )
+  var plan = Example.empty_floor.plan()
+  corner = square(column - 1, 3)
+  plan.put(Piece { kind: :pack, corner: square(4, 3), facing: faced })
+  plan.put(Piece { kind: :worktop, corner, facing: laid })
+  if laid == :south { plan.add_partition(edge(corner, corner.toward(laid))) }
+
+  tab = open_plan(plan)
+  pack = (4.5, 3.5)
+  worktop = (F64(column) - 0.5, 3.5)
+  if each(false, true) { drag(tab, pack, worktop) } else { drag(tab, worktop, pack) }
+  expect tab.is_visible("Pack, column {column}, row 4, facing {faces}")
+  expect tab.is_visible("Worktop, column 5, row 4, facing {faced.name}")
 }
 
 test "another tab's change shows here, and can't be undone from here" {

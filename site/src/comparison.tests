@@ -1,5 +1,5 @@
 import test_tabs { css, open_tab, wait }
-import ./acting { drag, open_plan, press_at, totals }
+import ./acting { drag, figures, find_best_counter, notices, open_plan, press_at, totals }
 import ./examples { Example }
 import ./grid { square }
 import ./piece { Piece, stations }
@@ -50,6 +50,25 @@ test "a swap from the table is the one that its row names" {
   tab.click("Swap Wash and Sterilize")
   expect tab.is_visible("Wash, column 16, row 1, facing south")
   expect tab.is_visible("Sterilize, column 18, row 1, facing south")
+}
+
+test "a double click in a sorted table makes its row's swap once, and each advice has a notice" {
+  set_time_limit(120s)
+  tab = open_tab("/")
+  tab.click("Conflicts")
+  expect tab.texts(css("tbody tr"))[0].starts_with("Wash and Sterilize")
+  tab.double_click("Swap Sterilize and Store")
+  expect tab.is_visible("Sterilize, column 12, row 1, facing south")
+  expect tab.is_visible("Store, column 16, row 1, facing south")
+  expect figures(tab) == ["3", "7.2 m", "1.2 m", "46.8 m"]
+  expect notices(tab) == ["Swapped Sterilize and Store."]
+
+  tab.click("Undo")
+  expect figures(tab) == ["5", "3.6 m", "1.2 m", "43.2 m"] and tab.is_disabled("Undo")
+  wait(10s)
+  find_best_counter(tab)
+  tab.click("Use the best counter")
+  expect notices(tab) == ["Moved Sterilize."]
 }
 
 test "there's nothing to compare while a station is missing" {

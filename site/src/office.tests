@@ -253,6 +253,20 @@ test "Undo doesn't overwrite a previous plan that another tab has kept" {
   expect saved_plans(tab) == (Example.empty_floor.plan(), some(newer)) and tab.is_disabled("Undo")
 }
 
+test "Undo goes back 200 steps, and no further" {
+  set_time_limit(120s)
+  tab = open_plan(floor_of([(:worktop, 1, 1)], []))
+  tab.press_in("Worktop, column 1, row 1, facing south", "down")
+  for _ in 0..100 {
+    for key in ["right", "left"] { tab.press(key) }
+  }
+
+  for _ in 0..199 { tab.press("ctrl+z") }
+  expect tab.is_visible("Worktop, column 2, row 2, facing south")
+  tab.click("Undo")
+  expect tab.is_visible("Worktop, column 1, row 2, facing south") and tab.is_disabled("Undo")
+}
+
 type Step = start | open_example | open_mine | bring_back | edit_plan | undo | redo | reload
 
 // Each step redraws the page, so this takes a fixed number of them.

@@ -1,5 +1,5 @@
 import test_tabs { css, open_tab, wait }
-import ./acting { drag, open_plan, press_at, totals }
+import ./acting { drag, notices, open_plan, press_at, start_from, totals }
 import ./examples { Example }
 import ./grid { edge, square }
 import ./piece { Piece }
@@ -36,6 +36,12 @@ test "starting from an example can be undone" {
   expect tab.is_checked("Sterilizer needs water")
   tab.click("Undo")
   expect totals(tab) == ["5", "3.6 m", "1.2 m"]
+}
+
+test "starting from the plan that's already there gives no notice, and nothing to undo" {
+  tab = open_tab("/")
+  start_from(tab, "The narrow floor")
+  expect notices(tab).is_empty() and tab.is_disabled("Undo")
 }
 
 test "the floor grows, but doesn't shrink past a piece" {

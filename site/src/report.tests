@@ -1,5 +1,5 @@
 import test_tabs { BrowserTab, becomes_true, css, open_tab }
-import ./acting { open_plan, totals }
+import ./acting { open_plan, totals, warnings }
 import ./sketch { counter_at, small_floor }
 
 with test_tabs
@@ -62,6 +62,32 @@ test "conflicts and shared floor are dashes just when there's no route of either
   expect totals(tab) == ["–", "–", "0.6 m"]
   expect totals(open_plan(small_floor(9, "PWZ", wet: [10]), browser: "visitors only"))
     == ["0", "0.0 m", "0.6 m"]
+}
+
+fn turn_twice(tab: BrowserTab, piece: Str) {
+  tab.focus(piece)
+  for key in ["r", "r"] { tab.press(key) }
+}
+
+test "of two stations that are blocked, only the first in the sequence is named" {
+  tab = open_tab("/")
+  remedy = "Clear the square in front of it, or turn it."
+  turn_twice(tab, "Store, column 12, row 1, facing south")
+  expect warnings(tab) == ["Trays can't reach the storage station. {remedy}"]
+  turn_twice(tab, "Pack, column 14, row 1, facing south")
+  expect warnings(tab) == ["Trays can't reach the packing station. {remedy}"]
+  turn_twice(tab, "Pack, column 14, row 1, facing north")
+  expect warnings(tab) == ["Trays can't reach the storage station. {remedy}"]
+}
+
+test "a desk that faces a cabinet has one warning, and leaves every visitor out of the layouts" {
+  tab = open_tab("/")
+  tab.press_in("Reception, column 2, row 3, facing south", "up")
+  for key in ["r", "r"] { tab.press(key) }
+  expect tab.is_visible("Reception, column 2, row 2, facing north")
+  expect warnings(tab) == ["Visitors have nowhere to stand at the reception desk."]
+  expect tab.texts(css("#swaps .alert"))[0]
+    .ends_with("The visitors of Chairs 1, 2 and 3 are left out.")
 }
 
 test "a list of findings that's cut off says that it scrolls, until its end shows" {

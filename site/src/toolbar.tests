@@ -1,5 +1,5 @@
-import test_tabs { css, open_tab }
-import ./acting { drag, hint, point, press_at, saved_plan, start_drag, start_from, totals }
+import test_tabs { BrowserTab, css, open_tab }
+import ./acting { drag, hint, notices, point, press_at, saved_plan, start_drag, start_from, totals }
 import ./grid { edge, square }
 
 with test_tabs
@@ -76,6 +76,7 @@ test "the keys alone can place a piece and draw a partition" {
 }
 
 const wash = "Wash, column 18, row 1, facing south"
+const second_chair = "Chair 2, column 12, row 6, facing south"
 
 test "after W, the arrows aim and Enter marks plumbing" {
   tab = open_tab("/")
@@ -136,6 +137,56 @@ test "a tool's key leaves the aim where it is if the floor has the focus" {
   tab.focus("Floor")
   for key in ["p", "right", "down", "down", "w", "enter"] { tab.press(key) }
   expect saved_plan(tab).plumbing.has(square(1, 1))
+}
+
+fn tool_in_hand(tab: BrowserTab) -> Text {
+  tab.texts(css(".toolbar [aria-pressed=true]")).join(" and ")
+}
+
+test "a second click puts a tool down, but a second key doesn't, and a menu keeps its letters" {
+  tab = open_tab("/")
+  for tool in ["Partition", "Move"] {
+    tab.click("Partition")
+    expect tool_in_hand(tab) == tool
+  }
+
+  for key in ["p", "p"] { tab.press(key) }
+  expect tool_in_hand(tab) == "Partition"
+  tab.press("m")
+  expect tool_in_hand(tab) == "Move"
+
+  tab.click("Start from")
+  for key in ["p", "w"] { tab.press(key) }
+  expect tool_in_hand(tab) == "Move"
+  tab.press("escape")
+
+  tab.press_in(second_chair, "backspace")
+  expect tab.texts(css(".board .chair-number")) == ["1", "2"]
+  expect tab.is_visible("Chair 2, column 17, row 6, facing south")
+}
+
+test "the sterilizer's switch leaves the tool in hand, but a swap or another plan puts it down" {
+  tab = open_tab("/")
+  tab.click("Partition")
+  tab.click("Sterilizer needs water")
+  expect tool_in_hand(tab) == "Partition"
+  tab.click("Swap Pack and Store")
+  expect tool_in_hand(tab) == "Move"
+
+  tab.click("Plumbing")
+  start_from(tab, "Two corridors")
+  expect tool_in_hand(tab) == "Move"
+  expect notices(tab)
+    == ["Your plan has been replaced. Undo brings it back.", "Swapped Pack and Store."]
+}
+
+test "the sterilizer's switch leaves a chair selected, but a swap doesn't" {
+  tab = open_tab("/")
+  tab.focus(second_chair)
+  tab.click("Sterilizer needs water")
+  expect hint(tab).starts_with("Chair 2 is selected.")
+  tab.click("Swap Pack and Store")
+  expect tab.count(css(".handle[aria-pressed=true]")) == 0 and not tab.is_visible("Remove")
 }
 
 test "a second finger doesn't disturb a drag" {
