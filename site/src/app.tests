@@ -1,5 +1,5 @@
 import test_tabs { css, open_tab, wait }
-import ./acting { open_plan }
+import ./acting { figures, open_plan, plan_key, show_as_printed, totals }
 import ./sketch { counter_at }
 
 with test_tabs
@@ -22,7 +22,7 @@ test "every drawing shows a worktop's front, which turns with it" {
 
 test "the example's conflicts are listed with their lengths, and add up to the totals" {
   tab = open_tab("/")
-  expect tab.texts(css(".totals dd")) == ["5", "3.6 m", "1.2 m"]
+  expect totals(tab) == ["5", "3.6 m", "1.2 m"]
   expect tab.texts(css(".findings strong")) == [
     "Shared stretch near Chair 1",
     "Shared stretch near Pack",
@@ -98,8 +98,7 @@ test "the routes play once, and can be stopped" {
 test "a printout has the layouts side by side, and no controls" {
   tab = open_tab("/")
   expect tab.is_visible("Print") and tab.is_visible("Swap Pack and Store")
-  tab.resize(1040, 720)
-  tab.set_printing(true)
+  show_as_printed(tab)
   expect not tab.is_visible("Print") and not tab.is_visible("Swap Pack and Store")
   (first, last) =
     (tab.bounding_box(css(".layout:first-child")), tab.bounding_box(css(".layout:last-child")))
@@ -108,17 +107,15 @@ test "a printout has the layouts side by side, and no controls" {
 
 test "in print, the notes stand clear of the table" {
   tab = open_tab("/")
-  tab.resize(1046, 718)
-  tab.set_printing(true)
+  show_as_printed(tab)
   (swaps, notes) = (tab.bounding_box(css("table")), tab.bounding_box(css(".notes h2")))
   expect notes.y - (swaps.y + swaps.height) > 15.0
 }
 
 test "in print, the table's headings end where their figures do, sorted or not" {
   tab = open_tab("/")
-  tab.resize(1046, 718)
   if each(false, true) { tab.click("Shared floor") }
-  tab.set_printing(true)
+  show_as_printed(tab)
 
   // A figure ends at its cell's padding.
   padding = 4.5
@@ -139,7 +136,7 @@ test "the notes say what the length of doubling back is, on screen and in print"
   // The tray goes 5.4 m back to Store. From Pack that's 6.0 m by way of Sterilize, for 4.8 m.
   tab = open_plan(counter_at(5, 14, 15, 6))
   tab.set_printing(each(false, true))
-  expect tab.texts(css(".layout:first-child .value")) == ["2", "5.4 m", "0.6 m", "21.6 m"]
+  expect figures(tab) == ["2", "5.4 m", "0.6 m", "21.6 m"]
   expect tab.has_text(
     css(".notes"),
     "The length is half of the extra walk, compared with going straight from the station before to the station after.",
@@ -164,21 +161,21 @@ test "on a phone the whole floor shows, and can be enlarged to edit" {
 
 test "a saved plan that can't be read gives way to the example, and the page says so" {
   tab = open_tab("/")
-  tab.store(:local, "instrument-routes", `{"room":`)
+  tab.store(:local, plan_key, `{"room":`)
   tab.reload()
   expect tab.is_visible(
     "The plan that was saved in this browser couldn't be read, so this is the example."
   )
-  expect tab.texts(css(".totals dd")) == ["5", "3.6 m", "1.2 m"]
+  expect totals(tab) == ["5", "3.6 m", "1.2 m"]
 }
 
 test "editing and undo still work when the browser can't save" {
   tab = open_tab("/")
   tab.set_storage_full(true)
   tab.click("Swap Pack and Sterilize")
-  expect tab.texts(css(".totals dd")) == ["4", "2.4 m", "0.0 m"]
+  expect totals(tab) == ["4", "2.4 m", "0.0 m"]
   tab.click("Undo")
-  expect tab.texts(css(".totals dd")) == ["5", "3.6 m", "1.2 m"]
+  expect totals(tab) == ["5", "3.6 m", "1.2 m"]
 }
 
 test "random use never breaks the page" {

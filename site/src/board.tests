@@ -1,6 +1,7 @@
-import json
 import test_tabs { css, open_tab }
-import ./acting { drag, hint, open_plan, point, press_at, start_drag, totals }
+import ./acting {
+  drag, figures, hint, miss_a_save, open_plan, point, press_at, saved_text, start_drag, totals,
+}
 import ./examples { Example }
 import ./grid { Direction, edge, square }
 import ./piece { Piece, stations }
@@ -129,7 +130,7 @@ test "a station that a worktop is moved onto faces as the worktop did, or else a
   expect tab.is_visible("Store, column 14, row 8, facing {faces}")
   expect tab.attribute("Worktop, column 13, row 8, facing north", "aria-pressed") == "true"
   expect tab.count(css(".alert.warning")) == 0
-  expect tab.texts(css(".layout:first-child .value")) == ["1", "0.0 m", "0.0 m", carried]
+  expect figures(tab) == ["1", "0.0 m", "0.0 m", carried]
 }
 
 test "if a worktop's front is blocked, a station keeps its own facing, unless that's to a wall" {
@@ -167,7 +168,7 @@ test "another tab's change shows here, and can't be undone from here" {
 
 test "a tab that slept through another's work doesn't save its old plan over it" {
   tab = open_tab("/")
-  tab.store(:local, "instrument-routes", json.encode(Example.two_corridors.plan()), is_heard: false)
+  miss_a_save(tab, Example.two_corridors.plan())
   tab.press_in(first_chair, "right")
   tab.reload()
   expect tab.is_visible("Chair 1, column 7, row 5, facing south")
@@ -180,8 +181,7 @@ test "no way of changing the plan overwrites a save that this tab hasn't heard o
   for key in ["right", "right", "ctrl+z"] { tab.press(key) }
   tab.focus("Bench, column 1, row 8, facing north")
 
-  newer = json.encode(Example.two_corridors.plan())
-  tab.store(:local, "instrument-routes", newer, is_heard: false)
+  newer = miss_a_save(tab, Example.two_corridors.plan())
   clicks = each(
     "Undo",
     "Redo",
@@ -193,7 +193,7 @@ test "no way of changing the plan overwrites a save that this tab hasn't heard o
     "Floor size/More length",
   )
   for label in clicks.split('/') { tab.click(label) }
-  expect tab.stored(:local, "instrument-routes") == newer
+  expect saved_text(tab) == newer
   expect tab.is_visible("Chair 1, column 7, row 5, facing south")
   expect tab.is_visible("The plan was changed in another tab. This is the latest, so try again.")
   expect tab.count(css(".toast")) == 1

@@ -1,5 +1,8 @@
 import test_tabs { css, open_tab, wait }
-import ./acting { drag, figures, find_best_counter, notices, open_plan, press_at, totals }
+import ./acting {
+  drag, figures, find_best_counter, notices, open_plan, press_at, sheet_height, show_as_printed,
+  totals,
+}
 import ./examples { Example }
 import ./grid { square }
 import ./piece { Piece, stations }
@@ -15,8 +18,8 @@ test "the best layouts stand beside the plan, each with its own figures and draw
   expect tab.texts(css(".layout .badge")) == ["Your plan", "Better", "Worse"]
 
   // Each tray saves 4 steps along the counter, and B, which was 2 steps long, is gone.
-  expect tab.texts(css(".layout:nth-child(1) .value")) == ["5", "3.6 m", "1.2 m", "43.2 m"]
-  expect tab.texts(css(".layout:nth-child(2) .value")) == ["4", "2.4 m", "0.0 m", "36.0 m"]
+  expect figures(tab) == ["5", "3.6 m", "1.2 m", "43.2 m"]
+  expect figures(tab, ".layout:nth-child(2)") == ["4", "2.4 m", "0.0 m", "36.0 m"]
   expect tab.texts(css(".layout:nth-child(2) .change")) == ["−1", "−1.2 m", "−1.2 m", "−7.2 m"]
   expect tab.texts(css(".layout:nth-child(2) .counter li"))
     == ["Store", "Sterilize", "Pack", "Wash"]
@@ -109,7 +112,7 @@ test "a chair that's walled in is named above the layouts, on screen and in prin
   tab.click("Partition")
   drag(tab, (15.0, 5.0), (19.9, 5.0))
   expect tab.texts(css(".verdict")) == ["Yes. The best is to swap Pack and Sterilize."]
-  expect tab.texts(css(".layout:first-child .value")) == ["3", "3.6 m", "1.2 m", "30.0 m"]
+  expect figures(tab) == ["3", "3.6 m", "1.2 m", "30.0 m"]
   for is_printing in [true, false] {
     tab.set_printing(is_printing)
     expect tab.texts(warning) == ["{caution} Chair 3's tray and visitor are left out."]
@@ -140,15 +143,13 @@ test "the warning and all the swaps' figures fit on one sheet, whatever the floo
     plan.add_plumbing(square(4, 0))
   }
 
-  // A4 on its side has room for 277 by 190 mm.
   tab = open_plan(plan)
   if is_searched {
-    tab.click("Find the best counter")
-    wait(1s)
+    find_best_counter(tab)
     expect tab.is_visible("Best counter")
   }
 
-  tab.resize(1046, 718)
-  tab.set_printing(true)
-  expect tab.is_visible(css("#swaps .alert")) and tab.bounding_box(css("#swaps")).height < 718.0
+  show_as_printed(tab)
+  expect tab.is_visible(css("#swaps .alert"))
+    and tab.bounding_box(css("#swaps")).height < F64(sheet_height)
 }

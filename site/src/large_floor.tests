@@ -2,7 +2,7 @@
 // examples.
 import json
 import test_tabs { BrowserTab, css }
-import ./acting { open_plan, totals }
+import ./acting { figures, open_plan, totals }
 import ./grid { edge, meters, square }
 import ./piece { Kind, Piece, stations }
 import ./plan { Plan, Room }
@@ -17,7 +17,7 @@ with test_tabs
 // out.
 fn a_crowded_plan() -> Plan { crowded_plan(u32(each(1, 2, 6, 11))) }
 
-fn figures(score: Score) -> List<Text> {
+fn figures_of(score: Score) -> List<Text> {
   ["{score.conflicts}", meters(score.shared), meters(score.doubled_back), meters(score.carried)]
 }
 
@@ -25,7 +25,7 @@ test "the report and the drawing have each of a crowded floor's routes and findi
   set_time_limit(120s)
   plan = a_crowded_plan()
   (tab, found) = (open_plan(plan), survey(plan))
-  expect found.routes.trays.size > 3 and totals(tab) == figures(found.score)[..3]
+  expect found.routes.trays.size > 3 and totals(tab) == figures_of(found.score)[..3]
 
   stretches = found.conflicts.stretches.map(stretch => stretch.steps.size).sorted().reversed()
   lengths = stretches + found.double_backs.map(turn => turn.steps)
@@ -88,12 +88,12 @@ test "a crowded floor's advice is what making each swap by hand gives" {
   rows = tab.texts(css("tbody tr"))
   expect rows.size == 6 and rows[tried.size..].all(row => row.contains("would have no water"))
   expect rows[..tried.size] == tried.map(
-    it => "{it.name} {it.score.compared_with(before).label} {figures(it.score).join(" ")} Swap"
+    it => "{it.name} {it.score.compared_with(before).label} {figures_of(it.score).join(" ")} Swap"
   )
 
   expect tab.texts(css(".layout h3")) == ["As drawn"] + tried[..2].map(it => "Swap {it.name}")
   for index, score in [before, tried[0].score, tried[1].score] {
-    expect tab.texts(css(".layout:nth-child({index + 1}) .value"))[..4] == figures(score)
+    expect figures(tab, ".layout:nth-child({index + 1})")[..4] == figures_of(score)
   }
 
   expect tab.texts(css(".verdict"))[0]
@@ -104,7 +104,7 @@ test "a crowded floor's advice is what making each swap by hand gives" {
     }
 
   tab.click("Use the layout with {tried[1].name} swapped")
-  expect totals(tab) == figures(tried[1].score)[..3]
+  expect totals(tab) == figures_of(tried[1].score)[..3]
   expect downloaded_plan(tab)?.sorted() == tried[1].plan.sorted()
 }
 

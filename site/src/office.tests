@@ -2,7 +2,9 @@
 import json
 import random
 import test_tabs { BrowserTab, css, open_tab }
-import ./acting { drag, open_file, open_plan, saved_plan, start_from, totals }
+import ./acting {
+  drag, figures, miss_a_save, open_file, open_plan, previous_key, saved_plan, start_from, totals,
+}
 import ./sketch { counter_at, floor_of, with_pins }
 
 with test_tabs
@@ -19,7 +21,7 @@ fn offers_previous(tab: BrowserTab) -> Bool {
 
 // My plan and my previous plan, as a reload would find them.
 fn saved_plans(tab: BrowserTab) -> (Plan, Plan?) {
-  kept = tab.stored(:local, "instrument-routes-previous") else "null"
+  kept = tab.stored(:local, previous_key) else "null"
   (saved_plan(tab), json.decode<Plan?>(kept))
 }
 
@@ -67,8 +69,6 @@ fn tab_with_two_plans() -> BrowserTab {
   tab.click("Sterilizer needs water")
   tab
 }
-
-fn figures(tab: BrowserTab) -> List<Text> { tab.texts(css(".layout:first-child .value")) }
 
 test "a look at my previous plan can be undone and redone, and a reload loses neither plan" {
   tab = tab_with_two_plans()
@@ -159,8 +159,8 @@ test "a tab that missed another's saves neither overwrites the previous plan nor
   tab = tab_with_previous()
   tab.click("Swap Pack and Store")
   newer = counter_at(11, 17, 12, 14)
-  tab.store(:local, "instrument-routes-previous", json.encode(newer), is_heard: false)
-  tab.store(:local, "instrument-routes", json.encode(Example.two_corridors.plan()), is_heard: false)
+  miss_a_save(tab, newer, key: previous_key)
+  miss_a_save(tab, Example.two_corridors.plan())
   start_from(tab, each("Two corridors", "An empty floor"))
   start_from(tab, previous_plan)
   expect saved_plan(tab) == newer
@@ -168,7 +168,7 @@ test "a tab that missed another's saves neither overwrites the previous plan nor
 
 test "a previous plan that can't be read isn't offered" {
   tab = tab_with_previous()
-  tab.store(:local, "instrument-routes-previous", `{"room":`)
+  tab.store(:local, previous_key, `{"room":`)
   tab.reload()
   expect not offers_previous(tab)
 }
@@ -248,7 +248,13 @@ test "Undo doesn't overwrite a previous plan that another tab has kept" {
   tab = tab_with_two_plans()
   start_from(tab, "An empty floor")
   newer = counter_at(11, 17, 12, 14)
-  tab.store(:local, "instrument-routes-previous", json.encode(newer), is_heard: each(false, true))
+  is_heard = each(false, true)
+  if is_heard {
+    tab.store(:local, previous_key, json.encode(newer))
+  } else {
+    miss_a_save(tab, newer, key: previous_key)
+  }
+
   tab.press("ctrl+z")
   expect saved_plans(tab) == (Example.empty_floor.plan(), some(newer)) and tab.is_disabled("Undo")
 }

@@ -1,5 +1,5 @@
 import test_tabs { css, open_tab, wait }
-import ./acting { drag, notices, open_plan, press_at, start_from, totals }
+import ./acting { drag, figures, notices, open_file, open_plan, press_at, start_from, totals }
 import ./examples { Example }
 import ./grid { edge, square }
 import ./piece { Piece }
@@ -8,8 +8,7 @@ with test_tabs
 
 test "an office can be laid out from an empty floor, until no routes meet" {
   tab = open_tab("/")
-  tab.click("Start from")
-  tab.click("An empty floor")
+  start_from(tab, "An empty floor")
   expect totals(tab) == ["–", "–", "0.0 m"] and tab.count(css(".alert.success")) == 0
 
   placements = [
@@ -26,13 +25,12 @@ test "an office can be laid out from an empty floor, until no routes meet" {
   expect tab.texts(css(".report .alert")) == ["No routes meet, and the counter runs one way."]
 
   // It's 2 steps to Wash, 3 along the counter, and 3 back.
-  expect tab.texts(css(".layout:first-child .value")) == ["0", "0.0 m", "0.0 m", "4.8 m"]
+  expect figures(tab) == ["0", "0.0 m", "0.0 m", "4.8 m"]
 }
 
 test "starting from an example can be undone" {
   tab = open_tab("/")
-  tab.click("Start from")
-  tab.click("Two corridors")
+  start_from(tab, "Two corridors")
   expect tab.is_checked("Sterilizer needs water")
   tab.click("Undo")
   expect totals(tab) == ["5", "3.6 m", "1.2 m"]
@@ -87,7 +85,7 @@ test "any change of size tells of just the kinds of thing that have left the pla
   tab = open_plan(plan)
   tab.click("Floor size")
   tab.click(each("Less length", "Less width", "More length", "More width"))
-  said = tab.texts(css(".toast")).join(" ").lower_ascii()
+  said = notices(tab).join(" ").lower_ascii()
   lost_partitions = tab.count(css(".board .partition")) < 2
   lost_plumbing = tab.count(css(".board .plumbing")) < 2
   expect said.contains("partitions") == lost_partitions
@@ -101,12 +99,10 @@ test "a downloaded plan opens in another browser, and a file that isn't one chan
   tab.click("Download")
 
   other = open_tab("/", browser: "laptop")
-  other.add_file("notes.json", "application/json", `{"room":{"columns":9000,"rows":8}}`.bytes)
-  other.type(css("input[type=file]"), "notes.json")
+  open_file(other, `{"room":{"columns":9000,"rows":8}}`)
   expect other.is_visible("That file isn't a floor plan from this page, so nothing has changed.")
   expect other.is_disabled("Undo")
 
-  other.add_file("plan.json", "application/json", tab.downloads()[0].body)
-  other.type(css("input[type=file]"), "plan.json")
+  open_file(other, tab.downloads()[0].text())
   expect totals(other) == ["4", "2.4 m", "0.0 m"]
 }

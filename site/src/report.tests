@@ -1,5 +1,5 @@
 import test_tabs { BrowserTab, becomes_true, css, open_tab }
-import ./acting { open_plan, totals, warnings }
+import ./acting { figures, open_plan, totals, warnings }
 import ./sketch { counter_at, small_floor }
 
 with test_tabs
@@ -34,7 +34,7 @@ test "a turn that lies within the other adds nothing, and the advice goes by tha
   expect tab.texts(css(".findings li:has(.turning) .length")) == ["3.0 m", "1.2 m"]
   expect turns(tab).has("1.2 m is also counted at Pack")
   expect tab.texts(css(".verdict")) == ["Yes. The best is to swap Pack and Store."]
-  expect tab.texts(css(".layout:nth-child(2) .value"))[1..3] == ["1.2 m", "1.2 m"]
+  expect figures(tab, ".layout:nth-child(2)")[1..3] == ["1.2 m", "1.2 m"]
 }
 
 test "two separate steps back are added together" {

@@ -1,7 +1,7 @@
 // The same floor gets the same answers, whatever order it was drawn in.
 import json
 import test_tabs { BrowserTab, css, open_tab }
-import ./acting { drag, open_plan, press_at, totals }
+import ./acting { drag, figures, open_file, open_plan, press_at, totals }
 import ./examples { Example }
 import ./grid { edge, square }
 import ./piece { Kind, Piece }
@@ -54,9 +54,9 @@ test "the page shows the same floor alike, however it was drawn" {
 
 test "a chair that's removed and put back changes nothing but the chairs' numbers" {
   tab = open_tab("/")
-  (figures, routes) = (figures_and_advice(tab), drawn(tab, ".lane .line", "d"))
+  (before, routes) = (figures_and_advice(tab), drawn(tab, ".lane .line", "d"))
   findings = tab.texts(css(".findings li"))
-  expect figures[..3] == ["5", "3.6 m", "1.2 m"] and routes.size == 21
+  expect before[..3] == ["5", "3.6 m", "1.2 m"] and routes.size == 21
 
   press_at(tab, 6.5, 1.5)
   tab.click("Remove")
@@ -64,7 +64,7 @@ test "a chair that's removed and put back changes nothing but the chairs' number
   for _ in 0..2 { tab.press("r") }
   press_at(tab, 7.0, 1.5)
   expect tab.is_visible("Chair 3, column 7, row 1, facing north")
-  expect figures_and_advice(tab) == figures
+  expect figures_and_advice(tab) == before
   expect drawn(tab, ".lane .line", "d") == routes
   expect tab.texts(css(".board .chair-number")) == ["3", "1", "2"]
   expect tab.texts(css(".findings li")) == findings.map(
@@ -83,7 +83,7 @@ test "a chair that's removed and put back changes nothing but the chairs' number
 
 test "putting a chair back doesn't add shared floor to the two corridors" {
   tab = open_plan(Example.two_corridors.plan())
-  figures = figures_and_advice(tab)
+  before = figures_and_advice(tab)
   expect totals(tab)[1] == "0.6 m"
 
   press_at(tab, 6.5, 5.5)
@@ -91,12 +91,12 @@ test "putting a chair back doesn't add shared floor to the two corridors" {
   tab.click("Add chair")
   press_at(tab, 7.0, 5.5)
   expect tab.is_visible("Chair 3, column 7, row 5, facing south")
-  expect figures_and_advice(tab) == figures
+  expect figures_and_advice(tab) == before
 }
 
 test "all six orders of placing three chairs get the same figures and advice" {
   first = open_plan(three_chairs([7, 11, 15]))
-  expect first.texts(css(".layout:first-child .value"))[1..] == ["1.8 m", "0.6 m", "31.2 m"]
+  expect figures(first)[1..] == ["1.8 m", "0.6 m", "31.2 m"]
   expect first.texts(css(".verdict")) == ["Yes. The best is to swap Pack and Sterilize."]
   for index, columns in [[7, 15, 11], [11, 7, 15], [11, 15, 7], [15, 7, 11], [15, 11, 7]] {
     other = open_plan(three_chairs(columns), browser: "other {index}")
@@ -107,7 +107,7 @@ test "all six orders of placing three chairs get the same figures and advice" {
 test "a file that lists everything backwards opens with the same figures, and other numbers" {
   plan = three_chairs([7, 11, 15])
   tab = open_plan(plan)
-  figures = figures_and_advice(tab)
+  before = figures_and_advice(tab)
   expect tab.is_visible("Chair 1, column 7, row 6, facing south")
   tab.click("Download")
 
@@ -117,21 +117,20 @@ test "a file that lists everything backwards opens with the same figures, and ot
   backwards = file
     .replace(pieces, json.encode(plan.pieces.reversed()))
     .replace(plumbing, json.encode(plan.plumbing.keys().reversed()))
-  tab.add_file("plan.json", "application/json", backwards.bytes)
-  tab.type(css("input[type=file]"), "plan.json")
+  open_file(tab, backwards)
   expect tab.is_visible("Chair 3, column 7, row 6, facing south")
-  expect figures_and_advice(tab) == figures
+  expect figures_and_advice(tab) == before
 }
 
 test "two chairs that are dragged to each other's places keep their numbers, and the figures" {
   tab = open_plan(three_chairs([7, 11, 15]))
-  figures = figures_and_advice(tab)
+  before = figures_and_advice(tab)
   drag(tab, (6.5, 6.5), (3.5, 6.5))
   drag(tab, (14.5, 6.5), (6.5, 6.5))
   drag(tab, (3.5, 6.5), (14.5, 6.5))
   expect tab.is_visible("Chair 1, column 15, row 6, facing south")
   expect tab.is_visible("Chair 3, column 7, row 6, facing south")
-  expect figures_and_advice(tab) == figures
+  expect figures_and_advice(tab) == before
 }
 
 test "a conflict that's as near to two stations has the same name, whichever was placed first" {

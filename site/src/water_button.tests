@@ -1,7 +1,9 @@
 // The water warning's button, on the page.
-import json
 import test_tabs { BrowserTab, css, open_tab }
-import ./acting { drag, open_plan, press_at, start_drag, totals }
+import ./acting {
+  drag, figures, miss_a_save, notices, open_plan, press_at, saved_text, start_drag, totals,
+  warnings,
+}
 import ./examples { Example }
 import ./grid { square }
 import ./piece { Piece, stations }
@@ -16,43 +18,32 @@ fn usual_counter(wet: [Int]) -> Plan { small_floor(9, "#WPZS#", wet) }
 
 fn offers(tab: BrowserTab) -> List<Text> { tab.texts(css(".report button")) }
 
-fn warnings(tab: BrowserTab) -> List<Text> { tab.texts(css(".report .warning")) }
-
-fn figures(tab: BrowserTab) -> List<Text> { tab.texts(css(".layout:first-child .value"))[..4] }
-
-// Each ends with the button that closes it.
-fn toasts(tab: BrowserTab) -> List<Text> {
-  tab.texts(css(".toast")).map(it => it.replace(" ×", ""))
-}
-
-fn saved(tab: BrowserTab) -> Text? { tab.stored(:local, "instrument-routes") }
-
 test "the warning moves Wash to the nearest plumbing, as one step to undo, and isn't printed" {
   tab = open_tab("/")
   tab.click("Plumbing")
   press_at(tab, 17.5, 0.5)
-  (before, offer) = (saved(tab), "Move Wash to column 17, row 1")
+  (before, offer) = (saved_text(tab), "Move Wash to column 17, row 1")
   expect warnings(tab) == ["{dry_wash} {offer}"]
   tab.set_printing(true)
   expect warnings(tab) == [dry_wash]
   tab.set_printing(false)
 
   tab.click(offer)
-  expect toasts(tab) == ["Moved Wash."] and warnings(tab).is_empty()
+  expect notices(tab) == ["Moved Wash."] and warnings(tab).is_empty()
   expect tab.is_visible("Wash, column 17, row 1, facing south")
   expect tab.is_visible("Worktop, column 18, row 1, facing south")
   expect figures(tab) == ["2", "6.0 m", "1.2 m", "40.8 m"]
 
   tab.click("Undo")
-  expect warnings(tab) == ["{dry_wash} {offer}"] and saved(tab) == before
-  expect figures(tab) == ["5", "3.6 m", "1.2 m", "43.2 m"]
+  expect warnings(tab) == ["{dry_wash} {offer}"] and saved_text(tab) == before
+  expect figures(tab) == ["5", "3.6 m", "1.2 m", "43.2 m", "1"]
 }
 
 test "a station that's in the way takes the square that Wash left" {
   tab = open_plan(usual_counter([11, 14]))
   tab.click("Move Wash to column 11, row 1")
   expect tab.is_visible("Pack, column 10, row 1, facing south")
-  expect toasts(tab) == ["Moved Wash and Pack."]
+  expect notices(tab) == ["Moved Wash and Pack."]
     and figures(tab) == ["0", "0.0 m", "0.6 m", "7.2 m"]
 }
 
@@ -88,7 +79,7 @@ test "a double click or Enter moves one station, and Tab goes on to the other's 
     tab.press("enter")
   }
 
-  expect toasts(tab) == ["Moved Wash."] and offers(tab) == ["Move Sterilize to column 14, row 1"]
+  expect notices(tab) == ["Moved Wash."] and offers(tab) == ["Move Sterilize to column 14, row 1"]
   tab.press("tab")
   expect tab.is_focused("Move Sterilize to column 14, row 1")
   tab.press("enter")
@@ -101,7 +92,7 @@ test "on a phone, a double click's second half lands on the other button, and do
   tab = open_with_both_dry()
   tab.resize(340, 1600)
   tab.double_click("Move Wash to column 9, row 1")
-  expect tab.is_focused("Move Sterilize to column 14, row 1") and toasts(tab) == ["Moved Wash."]
+  expect tab.is_focused("Move Sterilize to column 14, row 1") and notices(tab) == ["Moved Wash."]
   expect not tab.overflows_horizontally(css("html"))
 }
 
@@ -162,9 +153,8 @@ test "a drag that hasn't ended gets no button" {
 
 test "the move isn't made over a save that this tab hasn't heard of" {
   tab = open_plan(usual_counter([9]))
-  newer = json.encode(Example.two_corridors.plan())
-  tab.store(:local, "instrument-routes", newer, is_heard: false)
+  newer = miss_a_save(tab, Example.two_corridors.plan())
   tab.click("Move Wash to column 9, row 1")
-  expect saved(tab) == newer
-  expect toasts(tab) == ["The plan was changed in another tab. This is the latest, so try again."]
+  expect saved_text(tab) == newer
+  expect notices(tab) == ["The plan was changed in another tab. This is the latest, so try again."]
 }
