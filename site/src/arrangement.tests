@@ -1,6 +1,6 @@
 import ./examples { Example }
 import ./grid { square }
-import ./sketch { small_floor, with_pins }
+import ./sketch { small_floor, usual_counter, with_pins }
 
 test "the examples' arrangements are counted, with water and with pins" {
   var plan = Example.narrow_floor.plan()
@@ -14,9 +14,9 @@ test "the examples' arrangements are counted, with water and with pins" {
 }
 
 test "a station without its water may stay, but only moves to plumbing" {
-  dry = arrangements_of(small_floor(9, "#WPZS#", wet: []))
+  dry = arrangements_of(usual_counter([]))
   expect dry.size == 60 and dry.all(arrangement => arrangement.wash.corner == square(9, 0))
-  expect arrangements_of(small_floor(9, "#WPZS#", wet: [14])).size == 120
+  expect arrangements_of(usual_counter([14])).size == 120
 }
 
 test "my own arrangement is the one that moves nothing, and leaves the plan as it is" {

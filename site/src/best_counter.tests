@@ -1,15 +1,16 @@
 import ./examples { Example }
 import ./grid { edge, meters, square }
-import ./piece { Kind, Piece, stations }
-import ./sketch { small_floor, with_pins }
+import ./piece { stations }
+import ./sketch { bottom_counter, small_floor, usual_counter, with_pins }
 
-fn search(plan: Plan) -> Outcome {
+// The whole search, in small heats and without workers.
+pub fn best_of(plan: Plan) -> Outcome {
   outcome_of(plan, arrangements_of(plan).chunks(7).list().map(entrants => run_heat(plan, entrants)))
 }
 
 // How many were allowed, the columns of Wash, Pack, Sterilize and Store, and the figures.
 fn summary(plan: Plan) -> Text {
-  found = search(plan)
+  found = best_of(plan)
   columns = found.best.stations().map(station => "{station.corner.x + 1}").join(" ")
   score = found.survey.score
   lengths = [score.shared, score.doubled_back, score.carried].map(meters).join(", ")
@@ -17,7 +18,7 @@ fn summary(plan: Plan) -> Text {
 }
 
 fn has_none_better(plan: Plan, allowed: Int) -> Bool {
-  found = search(plan)
+  found = best_of(plan)
   found.allowed == allowed and found.survey.plan == plan
 }
 
@@ -25,7 +26,7 @@ test "on the narrow floor, moving Sterilize wins its tie with moving Pack" {
   set_time_limit(120s)
   var plan = Example.narrow_floor.plan()
   expect summary(plan) == "630: 18 14 13 12: 4, 2.4 m, 0.0 m, 36.0 m"
-  expect has_none_better(search(plan).survey.plan, 630)
+  expect has_none_better(best_of(plan).survey.plan, 630)
   plan.set_sterilizer_plumbed(true)
   expect summary(plan) == "180: 18 17 16 12: 4, 2.4 m, 0.0 m, 36.0 m"
   expect has_none_better(Example.two_corridors.plan(), 336)
@@ -54,21 +55,13 @@ test "the best counter uses worktops, but only those that are joined and can be 
 }
 
 test "bringing Wash to water is worth a conflict" {
-  expect has_none_better(small_floor(9, "#WPZS#", wet: []), 60)
-  expect summary(small_floor(9, "#WPZS#", wet: [14])) == "120: 14 11 10 9: 1, 0.0 m, 0.0 m, 9.6 m"
+  expect has_none_better(usual_counter([]), 60)
+  expect summary(usual_counter([14])) == "120: 14 11 10 9: 1, 0.0 m, 0.0 m, 9.6 m"
 }
 
 test "a station that takes the place of a worktop facing the wall faces the room" {
-  var plan = Example.empty_floor.plan()
-  plan.put(Piece { kind: :entrance, corner: square(0, 4) })
-  plan.put(Piece { kind: :chair, corner: square(10, 0), facing: :north })
-  for offset, kind in [Kind.pack, Kind.wash, Kind.sterilize, Kind.store] {
-    plan.put(Piece { kind, corner: square(9 + offset, 7), facing: :north })
-  }
-
-  for x in [13, 14] { plan.put(Piece { kind: :worktop, corner: square(x, 7) }) }
-  plan.add_plumbing(square(10, 7))
+  plan = bottom_counter(10, "pwzs##", wet: [11])
   expect summary(plan) == "60: 11 12 13 14: 0, 0.0 m, 0.0 m, 7.2 m"
-  best = search(plan).survey.plan
+  best = best_of(plan).survey.plan
   expect stations.all(kind => best.find(kind)?.facing == :north)
 }

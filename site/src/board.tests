@@ -4,8 +4,8 @@ import ./acting {
 }
 import ./examples { Example }
 import ./grid { Direction, edge, square }
-import ./piece { Piece, stations }
-import ./sketch { floor_of }
+import ./piece { Piece }
+import ./sketch { bottom_counter }
 
 with test_tabs
 
@@ -111,13 +111,7 @@ test "dragging the washing station off the plumbing is allowed, with a warning" 
 test "a station that a worktop is moved onto faces as the worktop did, or else a free side" {
   (laid, faces, carried) =
     each((Direction.south, "north", "8.4 m"), (Direction.east, "east", "10.8 m"))
-  var plan = floor_of([(:entrance, 1, 5)], [])
-  plan.put(Piece { kind: :chair, corner: square(10, 0), facing: :north })
-  for offset, kind in stations {
-    plan.put(Piece { kind, corner: square(9 + offset, 7), facing: :north })
-  }
-
-  plan.add_plumbing(square(9, 7))
+  var plan = bottom_counter(10, "wpzs", wet: [10])
   plan.put(Piece { kind: :worktop, corner: square(13, 7), facing: laid })
 
   tab = open_plan(plan)

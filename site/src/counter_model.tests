@@ -1,8 +1,7 @@
 // Compares the best counter and the move to water with slow models, which are written from the
 // rules in README.md and share only `survey` with the real ones.
 import random
-import ./arrangement { arrangements_of }
-import ./best_counter { outcome_of, run_heat }
+import ./best_counter { best_of }
 import ./grid { Direction, Square, edge, square }
 import ./piece { Kind, Piece, stations }
 import ./plan { Plan, Room }
@@ -143,10 +142,6 @@ fn clinic(seed: u32) -> Plan {
     plan = draw_clinic(edit dice)
     if not survey(plan).routes.trays.is_empty() { return plan }
   }
-}
-
-fn best_of(plan: Plan) -> best_counter.Outcome {
-  outcome_of(plan, arrangements_of(plan).chunks(7).list().map(entrants => run_heat(plan, entrants)))
 }
 
 test "the best counter is the model's, and has just the routes that my plan has" (seed: u32) {

@@ -6,7 +6,7 @@ import ./acting {
 }
 import ./examples { Example }
 import ./plan { Plan }
-import ./sketch { small_floor, with_pins }
+import ./sketch { small_floor, usual_counter, with_pins }
 
 with test_tabs
 
@@ -90,7 +90,7 @@ test "with every swap ruled out, the best counter stands beside my plan, and kee
 }
 
 test "the card shows that the best counter brings Wash to water" {
-  tab = open_plan(small_floor(9, "#WPZS#", wet: [14]))
+  tab = open_plan(usual_counter([14]))
   find_best_counter(tab)
   expect figures(tab, card) == ["1", "0.0 m", "0.0 m", "9.6 m", "0"]
   expect tab.texts(css("{card} dt"))[4] == "Stations without water"

@@ -18,19 +18,22 @@ table kind_of(letter: u8) -> Kind? {
   else       => none
 }
 
+fn piece_of(letter: u8, corner: Square) -> Piece? {
+  Piece {
+    kind: try kind_of(letter),
+    corner,
+    facing: if letter is 'a'..='z' { :north } else { :south },
+  }
+}
+
 // The washing station stands on plumbing.
 pub fn sketch(rows: [Str]) -> Plan {
   var plan = Plan(Room { columns: rows[0].size, rows: rows.size })
   for y, row in rows {
     for x, letter in row.bytes {
-      kind = kind_of(letter) else continue
-      plan.put(Piece {
-        kind,
-        corner: square(x, y),
-        facing: if letter is 'a'..='z' { :north } else { :south },
-      })
-
-      if kind == :wash { plan.add_plumbing(square(x, y)) }
+      piece = piece_of(letter, square(x, y)) else continue
+      plan.put(piece)
+      if piece.kind == :wash { plan.add_plumbing(piece.corner) }
     }
   }
 
@@ -65,6 +68,22 @@ pub fn small_floor(left: Int, counter: Str, wet: [Int]) -> Plan {
   }
 
   floor_of(pieces, wet)
+}
+
+// The stations are in order in columns 10 to 13, with a worktop at each end.
+pub fn usual_counter(wet: [Int]) -> Plan { small_floor(9, "#WPZS#", wet) }
+
+// Like `small_floor`, but the counter is along the bottom wall. So small letters face the room, and
+// worktops face the wall.
+pub fn bottom_counter(left: Int, counter: Str, wet: [Int]) -> Plan {
+  var plan = floor_of([(:entrance, 1, 5)], [])
+  plan.put(Piece { kind: :chair, corner: square(10, 0), facing: :north })
+  for offset, letter in counter.bytes {
+    plan.put(piece_of(letter, square(left - 1 + offset, 7)) else continue)
+  }
+
+  for column in wet { plan.add_plumbing(square(column - 1, 7)) }
+  plan
 }
 
 // A station that hasn't been placed gets no pin.

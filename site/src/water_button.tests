@@ -6,15 +6,11 @@ import ./acting {
 }
 import ./examples { Example }
 import ./grid { square }
-import ./piece { Piece, stations }
-import ./plan { Plan }
-import ./sketch { floor_of, small_floor }
+import ./sketch { bottom_counter, small_floor, usual_counter }
 
 with test_tabs
 
 const dry_wash = "The washing station needs water, but isn't on plumbing."
-
-fn usual_counter(wet: [Int]) -> Plan { small_floor(9, "#WPZS#", wet) }
 
 fn offers(tab: BrowserTab) -> List<Text> { tab.texts(css(".report button")) }
 
@@ -97,14 +93,7 @@ test "on a phone, a double click's second half lands on the other button, and do
 }
 
 test "Wash turns away from the wall, and the worktop faces as Wash did" {
-  var plan = floor_of([(:entrance, 1, 5), (:worktop, 9, 8)], [])
-  plan.put(Piece { kind: :chair, corner: square(10, 0), facing: :north })
-  for offset, kind in stations {
-    plan.put(Piece { kind, corner: square(9 + offset, 7), facing: :north })
-  }
-
-  plan.add_plumbing(square(8, 7))
-  tab = open_plan(plan)
+  tab = open_plan(bottom_counter(9, "#wpzs", wet: [9]))
   tab.click("Move Wash to column 9, row 8")
   expect tab.is_visible("Wash, column 9, row 8, facing north")
   expect tab.is_visible("Worktop, column 10, row 8, facing north")

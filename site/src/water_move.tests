@@ -1,6 +1,6 @@
 import ./grid { edge, square }
 import ./plan { Room }
-import ./sketch { sketch, small_floor, with_pins }
+import ./sketch { sketch, small_floor, usual_counter, with_pins }
 import ./survey { survey }
 
 fn move_of(plan: Plan, kind: Kind) -> WaterMove? {
@@ -11,8 +11,6 @@ fn move_of(plan: Plan, kind: Kind) -> WaterMove? {
 fn column_for(plan: Plan, kind: Kind) -> Int? {
   move_of(plan, kind).map(it => it.place.corner.x + 1)
 }
-
-fn usual_counter(wet: [Int]) -> Plan { small_floor(9, "#WPZS#", wet) }
 
 test "Wash goes to the nearest plumbing, and what stood there takes its square" {
   move = try move_of(usual_counter([11, 14]), :wash)
