@@ -1,5 +1,5 @@
 import test_tabs { css, open_tab, wait }
-import ./acting { figures, open_plan, plan_key, show_as_printed, totals }
+import ./acting { figures, open_plan, show_as_printed, totals }
 import ./sketch { counter_at }
 
 with test_tabs
@@ -157,25 +157,6 @@ test "on a phone the whole floor shows, and can be enlarged to edit" {
   tab.click("Enlarge the floor")
   expect tab.bounding_box(css("#surface")).width >= 20.0 * 40.0
   expect not tab.overflows_horizontally(css("html"))
-}
-
-test "a saved plan that can't be read gives way to the example, and the page says so" {
-  tab = open_tab("/")
-  tab.store(:local, plan_key, `{"room":`)
-  tab.reload()
-  expect tab.is_visible(
-    "The plan that was saved in this browser couldn't be read, so this is the example."
-  )
-  expect totals(tab) == ["5", "3.6 m", "1.2 m"]
-}
-
-test "editing and undo still work when the browser can't save" {
-  tab = open_tab("/")
-  tab.set_storage_full(true)
-  tab.click("Swap Pack and Sterilize")
-  expect totals(tab) == ["4", "2.4 m", "0.0 m"]
-  tab.click("Undo")
-  expect totals(tab) == ["5", "3.6 m", "1.2 m"]
 }
 
 test "random use never breaks the page" {

@@ -1,7 +1,5 @@
 import test_tabs { css, open_tab }
-import ./acting {
-  drag, figures, hint, miss_a_save, open_plan, point, press_at, saved_text, start_drag, totals,
-}
+import ./acting { drag, figures, hint, open_plan, point, press_at, start_drag, totals }
 import ./examples { Example }
 import ./grid { Direction, edge, square }
 import ./piece { Piece }
@@ -146,58 +144,4 @@ test "if a worktop's front is blocked, a station keeps its own facing, unless th
   if each(false, true) { drag(tab, pack, worktop) } else { drag(tab, worktop, pack) }
   expect tab.is_visible("Pack, column {column}, row 4, facing {faces}")
   expect tab.is_visible("Worktop, column 5, row 4, facing {faced.name}")
-}
-
-test "another tab's change shows here, and can't be undone from here" {
-  tab = open_tab("/")
-  other = open_tab("/")
-  drag(tab, (13.5, 0.5), (14.5, 0.5))
-  start_drag(tab, (6.5, 1.5), (7.5, 1.5))
-  other.focus(first_chair)
-  other.click("Remove")
-  tab.pointer_up()
-  expect tab.texts(css(".board .chair-number")) == ["1", "2"] and tab.is_disabled("Undo")
-  expect totals(tab) == totals(other)
-}
-
-test "a tab that slept through another's work doesn't save its old plan over it" {
-  tab = open_tab("/")
-  miss_a_save(tab, Example.two_corridors.plan())
-  tab.press_in(first_chair, "right")
-  tab.reload()
-  expect tab.is_visible("Chair 1, column 7, row 5, facing south")
-}
-
-test "no way of changing the plan overwrites a save that this tab hasn't heard of" {
-  set_time_limit(120s)
-  tab = open_tab("/")
-  tab.focus(first_chair)
-  for key in ["right", "right", "ctrl+z"] { tab.press(key) }
-  tab.focus("Bench, column 1, row 8, facing north")
-
-  newer = miss_a_save(tab, Example.two_corridors.plan())
-  clicks = each(
-    "Undo",
-    "Redo",
-    "Turn",
-    "Remove",
-    "Sterilizer needs water",
-    "Swap Pack and Store",
-    "Start from/An empty floor",
-    "Floor size/More length",
-  )
-  for label in clicks.split('/') { tab.click(label) }
-  expect saved_text(tab) == newer
-  expect tab.is_visible("Chair 1, column 7, row 5, facing south")
-  expect tab.is_visible("The plan was changed in another tab. This is the latest, so try again.")
-  expect tab.count(css(".toast")) == 1
-  expect tab.is_disabled("Undo") and tab.is_disabled("Redo")
-}
-
-test "an edit that couldn't be saved isn't taken for another tab's" {
-  tab = open_tab("/")
-  tab.press_in(first_chair, "right")
-  tab.set_storage_full(true)
-  for key in ["right", "down", "down", "ctrl+z"] { tab.press(key) }
-  expect tab.is_visible("Chair 1, column 9, row 2, facing north")
 }

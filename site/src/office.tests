@@ -1,15 +1,17 @@
-// What becomes of a plan that Start from or Open replaces.
+// Saving: my previous plan and Undo, two tabs, and a browser that can't read or can't save.
 import json
 import random
 import test_tabs { BrowserTab, css, open_tab }
 import ./acting {
-  drag, figures, miss_a_save, open_file, open_plan, previous_key, saved_plan, start_from, totals,
+  drag, figures, miss_a_save, open_file, open_plan, plan_key, previous_key, saved_plan, saved_text,
+  start_drag, start_from, totals,
 }
 import ./sketch { counter_at, floor_of, with_pins }
 
 with test_tabs
 
 const previous_plan = "My previous plan"
+const first_chair = "Chair 1, column 7, row 1, facing north"
 const swapped_totals: List<Text> = ["4", "2.4 m", "0.0 m"]
 
 fn offers_previous(tab: BrowserTab) -> Bool {
@@ -24,6 +26,8 @@ fn saved_plans(tab: BrowserTab) -> (Plan, Plan?) {
   kept = tab.stored(:local, previous_key) else "null"
   (saved_plan(tab), json.decode<Plan?>(kept))
 }
+
+// My previous plan, and Undo.
 
 test "my plan comes back after a look at the examples or a file, and a reload" {
   tab = open_tab("/")
@@ -148,6 +152,125 @@ test "only Start from and Open keep a plan, and an empty floor of another size i
   expect tab.texts(css(".measure")) == ["12.6 m", "4.8 m"]
 }
 
+test "Undo goes back 200 steps, and no further" {
+  set_time_limit(120s)
+  tab = open_plan(floor_of([(:worktop, 1, 1)], []))
+  tab.press_in("Worktop, column 1, row 1, facing south", "down")
+  for _ in 0..100 {
+    for key in ["right", "left"] { tab.press(key) }
+  }
+
+  for _ in 0..199 { tab.press("ctrl+z") }
+  expect tab.is_visible("Worktop, column 2, row 2, facing south")
+  tab.click("Undo")
+  expect tab.is_visible("Worktop, column 1, row 2, facing south") and tab.is_disabled("Undo")
+}
+
+type Step = start | open_example | open_mine | bring_back | edit_plan | undo | redo | reload
+
+// Each step redraws the page, so this takes a fixed number of them.
+test "the last plan of mine that was replaced is kept, and Undo and Redo bring back both plans" {
+  set_time_limit(120s)
+  tab = open_plan(counter_at(12, 11, 17, 14))
+  var dice = random.new(u32(each(0..12))), expected = saved_plans(tab)
+  var earlier = List<(Plan, Plan?)>(), later = List<(Plan, Plan?)>()
+  for _ in 0..16 {
+    (step, example) =
+      (Step.all[dice.below(Step.all.size)], Example.all[dice.below(Example.all.size)])
+    var plan = copy expected.0
+    match step {
+      :start => {
+        plan = example.plan()
+        start_from(tab, example.label)
+      }
+      :open_example | :open_mine => {
+        plan = if step == :open_mine { counter_at(11, 17, 12, 14) } else { example.plan() }
+        open_file(tab, json.encode(plan))
+      }
+      :bring_back => if expected.1 is some(kept) {
+        plan = kept
+        start_from(tab, previous_plan)
+      }
+      :edit_plan => {
+        plan.set_sterilizer_plumbed(not plan.is_sterilizer_plumbed)
+        tab.click("Sterilizer needs water")
+      }
+      :undo => tab.press("ctrl+z")
+      :redo => tab.press("ctrl+shift+z")
+      :reload => tab.reload()
+    }
+
+    match step {
+      :undo => if earlier.pop() is some(plans) { later.push(replace(edit expected, plans)) }
+      :redo => if later.pop() is some(plans) { earlier.push(replace(edit expected, plans)) }
+      :reload => (earlier, later) = ([], [])
+      else => if plan != expected.0 {
+        is_kept = step != :edit_plan and Example.all.all(it => it.plan() != expected.0)
+        kept = copy if is_kept { some(expected.0) } else { expected.1 }
+        earlier.push(replace(edit expected, (plan, kept)))
+        later.clear()
+      }
+    }
+
+    expect saved_plans(tab) == expected
+  }
+
+  tab.reload()
+  expect offers_previous(tab) == (expected.1 is not none)
+  if expected.1 is some(plan) {
+    start_from(tab, previous_plan)
+    expect saved_plan(tab) == plan
+  }
+}
+
+// Two tabs.
+
+test "another tab's change shows here, and can't be undone from here" {
+  tab = open_tab("/")
+  other = open_tab("/")
+  drag(tab, (13.5, 0.5), (14.5, 0.5))
+  start_drag(tab, (6.5, 1.5), (7.5, 1.5))
+  other.focus(first_chair)
+  other.click("Remove")
+  tab.pointer_up()
+  expect tab.texts(css(".board .chair-number")) == ["1", "2"] and tab.is_disabled("Undo")
+  expect totals(tab) == totals(other)
+}
+
+test "a tab that slept through another's work doesn't save its old plan over it" {
+  tab = open_tab("/")
+  miss_a_save(tab, Example.two_corridors.plan())
+  tab.press_in(first_chair, "right")
+  tab.reload()
+  expect tab.is_visible("Chair 1, column 7, row 5, facing south")
+}
+
+test "no way of changing the plan overwrites a save that this tab hasn't heard of" {
+  set_time_limit(120s)
+  tab = open_tab("/")
+  tab.focus(first_chair)
+  for key in ["right", "right", "ctrl+z"] { tab.press(key) }
+  tab.focus("Bench, column 1, row 8, facing north")
+
+  newer = miss_a_save(tab, Example.two_corridors.plan())
+  clicks = each(
+    "Undo",
+    "Redo",
+    "Turn",
+    "Remove",
+    "Sterilizer needs water",
+    "Swap Pack and Store",
+    "Start from/An empty floor",
+    "Floor size/More length",
+  )
+  for label in clicks.split('/') { tab.click(label) }
+  expect saved_text(tab) == newer
+  expect tab.is_visible("Chair 1, column 7, row 5, facing south")
+  expect tab.is_visible("The plan was changed in another tab. This is the latest, so try again.")
+  expect tab.count(css(".toast")) == 1
+  expect tab.is_disabled("Undo") and tab.is_disabled("Redo")
+}
+
 test "the plan that one tab replaces is offered in another" {
   other = open_tab("/")
   _ = tab_with_previous()
@@ -164,6 +287,50 @@ test "a tab that missed another's saves neither overwrites the previous plan nor
   start_from(tab, each("Two corridors", "An empty floor"))
   start_from(tab, previous_plan)
   expect saved_plan(tab) == newer
+}
+
+test "Undo doesn't overwrite a previous plan that another tab has kept" {
+  tab = tab_with_two_plans()
+  start_from(tab, "An empty floor")
+  newer = counter_at(11, 17, 12, 14)
+  is_heard = each(false, true)
+  if is_heard {
+    tab.store(:local, previous_key, json.encode(newer))
+  } else {
+    miss_a_save(tab, newer, key: previous_key)
+  }
+
+  tab.press("ctrl+z")
+  expect saved_plans(tab) == (Example.empty_floor.plan(), some(newer)) and tab.is_disabled("Undo")
+}
+
+// A browser that can't read or can't save.
+
+test "a saved plan that can't be read gives way to the example, and the page says so" {
+  tab = open_tab("/")
+  tab.store(:local, plan_key, `{"room":`)
+  tab.reload()
+  expect tab.is_visible(
+    "The plan that was saved in this browser couldn't be read, so this is the example."
+  )
+  expect totals(tab) == ["5", "3.6 m", "1.2 m"]
+}
+
+test "editing and undo still work when the browser can't save" {
+  tab = open_tab("/")
+  tab.set_storage_full(true)
+  tab.click("Swap Pack and Sterilize")
+  expect totals(tab) == ["4", "2.4 m", "0.0 m"]
+  tab.click("Undo")
+  expect totals(tab) == ["5", "3.6 m", "1.2 m"]
+}
+
+test "an edit that couldn't be saved isn't taken for another tab's" {
+  tab = open_tab("/")
+  tab.press_in(first_chair, "right")
+  tab.set_storage_full(true)
+  for key in ["right", "down", "down", "ctrl+z"] { tab.press(key) }
+  expect tab.is_visible("Chair 1, column 9, row 2, facing north")
 }
 
 test "a previous plan that can't be read isn't offered" {
@@ -241,91 +408,5 @@ test "a replacement, its Undo or its Redo saves both plans if they fit, and othe
 
     fits = step < last_step or size_of(after) <= size_of(before)
     expect saved_plans(tab) == if fits { after } else { before }
-  }
-}
-
-test "Undo doesn't overwrite a previous plan that another tab has kept" {
-  tab = tab_with_two_plans()
-  start_from(tab, "An empty floor")
-  newer = counter_at(11, 17, 12, 14)
-  is_heard = each(false, true)
-  if is_heard {
-    tab.store(:local, previous_key, json.encode(newer))
-  } else {
-    miss_a_save(tab, newer, key: previous_key)
-  }
-
-  tab.press("ctrl+z")
-  expect saved_plans(tab) == (Example.empty_floor.plan(), some(newer)) and tab.is_disabled("Undo")
-}
-
-test "Undo goes back 200 steps, and no further" {
-  set_time_limit(120s)
-  tab = open_plan(floor_of([(:worktop, 1, 1)], []))
-  tab.press_in("Worktop, column 1, row 1, facing south", "down")
-  for _ in 0..100 {
-    for key in ["right", "left"] { tab.press(key) }
-  }
-
-  for _ in 0..199 { tab.press("ctrl+z") }
-  expect tab.is_visible("Worktop, column 2, row 2, facing south")
-  tab.click("Undo")
-  expect tab.is_visible("Worktop, column 1, row 2, facing south") and tab.is_disabled("Undo")
-}
-
-type Step = start | open_example | open_mine | bring_back | edit_plan | undo | redo | reload
-
-// Each step redraws the page, so this takes a fixed number of them.
-test "the last plan of mine that was replaced is kept, and Undo and Redo bring back both plans" {
-  set_time_limit(120s)
-  tab = open_plan(counter_at(12, 11, 17, 14))
-  var dice = random.new(u32(each(0..12))), expected = saved_plans(tab)
-  var earlier = List<(Plan, Plan?)>(), later = List<(Plan, Plan?)>()
-  for _ in 0..16 {
-    (step, example) =
-      (Step.all[dice.below(Step.all.size)], Example.all[dice.below(Example.all.size)])
-    var plan = copy expected.0
-    match step {
-      :start => {
-        plan = example.plan()
-        start_from(tab, example.label)
-      }
-      :open_example | :open_mine => {
-        plan = if step == :open_mine { counter_at(11, 17, 12, 14) } else { example.plan() }
-        open_file(tab, json.encode(plan))
-      }
-      :bring_back => if expected.1 is some(kept) {
-        plan = kept
-        start_from(tab, previous_plan)
-      }
-      :edit_plan => {
-        plan.set_sterilizer_plumbed(not plan.is_sterilizer_plumbed)
-        tab.click("Sterilizer needs water")
-      }
-      :undo => tab.press("ctrl+z")
-      :redo => tab.press("ctrl+shift+z")
-      :reload => tab.reload()
-    }
-
-    match step {
-      :undo => if earlier.pop() is some(plans) { later.push(replace(edit expected, plans)) }
-      :redo => if later.pop() is some(plans) { earlier.push(replace(edit expected, plans)) }
-      :reload => (earlier, later) = ([], [])
-      else => if plan != expected.0 {
-        is_kept = step != :edit_plan and Example.all.all(it => it.plan() != expected.0)
-        kept = copy if is_kept { some(expected.0) } else { expected.1 }
-        earlier.push(replace(edit expected, (plan, kept)))
-        later.clear()
-      }
-    }
-
-    expect saved_plans(tab) == expected
-  }
-
-  tab.reload()
-  expect offers_previous(tab) == (expected.1 is not none)
-  if expected.1 is some(plan) {
-    start_from(tab, previous_plan)
-    expect saved_plan(tab) == plan
   }
 }
