@@ -20,8 +20,12 @@ const profile = mkdtempSync(join(tmpdir(), "planner-"));
 const browser = spawn(
   process.env.CHROME_PATH ?? "chromium",
   ["--headless", "--no-sandbox", "--remote-debugging-pipe", `--user-data-dir=${profile}`],
-  { stdio: ["ignore", "ignore", "ignore", "pipe", "pipe"], timeout: 900_000 },
+  { stdio: ["ignore", "ignore", "pipe", "pipe", "pipe"], timeout: 900_000 },
 );
+
+// Chromium's helpers go on writing to the profile after it has ended. They share its standard
+// error, so with that as a pipe, "close" waits for them too.
+browser.stderr.resume();
 const closed = once(browser, "close");
 
 // Chromium's DevTools protocol is JSON, with a zero after each message.
