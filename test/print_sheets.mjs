@@ -2,7 +2,8 @@
 // A page test can't see where a sheet of paper ends. So this prints the built site on A4.
 import assert from "node:assert/strict";
 import { close, openPlan } from "./support/chromium.mjs";
-import { findBestCounter, piece, print, printLayouts, printTallestLayouts } from "./support/printing.mjs";
+import { piece } from "./support/plans.mjs";
+import { findBestCounter, print, printLayouts, printTallestLayouts } from "./support/printing.mjs";
 
 function deepFloor(columns, hasEntrance = true) {
   const counter = ["wash", "sterilize", "pack", "store"].map((kind, index) => piece(kind, index + 1, 1));

@@ -3,15 +3,15 @@
 // site in Chromium, checks that the page goes on drawing meanwhile, and prints how long each took.
 import assert from "node:assert/strict";
 import { close, inPage, openPlan } from "./support/chromium.mjs";
+import { piece } from "./support/plans.mjs";
 
 const kinds = { W: "wash", P: "pack", Z: "sterilize", S: "store", "#": "worktop" };
 
 // The counter runs along the top wall from column 5, and all of it is on plumbing.
 function planOf(room, chairColumns, counter) {
-  const piece = (kind, x, y) => ({ kind, corner: { x, y }, facing: "south" });
-  const tops = [...counter].map((letter, offset) => piece(kinds[letter], 4 + offset, 0));
-  const chairs = chairColumns.map(column => piece("chair", column - 1, 5));
-  return { room, pieces: [piece("entrance", 0, 4), ...chairs, ...tops], plumbing: tops.map(top => top.corner) };
+  const tops = [...counter].map((letter, offset) => piece(kinds[letter], 5 + offset, 1));
+  const chairs = chairColumns.map(column => piece("chair", column, 6));
+  return { room, pieces: [piece("entrance", 1, 5), ...chairs, ...tops], plumbing: tops.map(top => top.corner) };
 }
 
 const twelvePlaces = planOf({ columns: 20, rows: 8 }, [11], "W##P##Z##S##");

@@ -1,8 +1,7 @@
 // Prints the page to a PDF, and finds out what landed on which sheet.
 import assert from "node:assert/strict";
 import { command, inPage, openPlan } from "./chromium.mjs";
-
-export const piece = (kind, column, row, facing = "south") => ({ kind, corner: { x: column - 1, y: row - 1 }, facing });
+import { piece } from "./plans.mjs";
 
 export async function findBestCounter() {
   await inPage(async () => {
