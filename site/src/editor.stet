@@ -1,5 +1,5 @@
-// What's selected and what the pointer is doing. Nothing reaches the saved plan until a gesture
-// ends.
+// The tool in hand, what's selected and what the pointer is doing. Every change to the plan is made
+// through here, and a gesture's isn't saved until it ends.
 import ./arrange
 import ./gesture { Gesture, Point, Task }
 import ./grid { Direction }
@@ -156,6 +156,13 @@ fn change_selected(change: fn(edit Plan, Size) -> Piece? fails Refusal) {
   select(placed)
 }
 
+// This moves nothing on the floor, so the tool stays in hand and the selection stays too.
+pub fn set_sterilizer_plumbed(is_plumbed: Bool) {
+  var plan = copy office.current
+  plan.set_sterilizer_plumbed(is_plumbed)
+  office.commit(plan)
+}
+
 pub fn undo() {
   cancel()
   select(none)
@@ -168,9 +175,9 @@ pub fn redo() {
   office.step_forward()
 }
 
-// Puts a whole plan in place of this one, as one step that can be undone. Returns false if another
-// tab's plan took its place first.
-pub fn adopt(plan: Plan) -> ignorable Bool {
+// Puts a whole plan in place of this one, as `office.commit` does, and returns true if the plan has
+// changed. The tool and the selection were meant for the old plan, so they're let go.
+pub fn adopt(plan: Plan, is_replacement: Bool = false) -> ignorable Bool {
   choose_tool(:move)
-  office.commit(plan)
+  office.commit(plan, is_replacement: is_replacement)
 }

@@ -30,29 +30,31 @@ pub live has_previous = @previous.value is not none
 pub live can_undo = @history.can_undo()
 pub live can_redo = @history.can_redo()
 
-// Makes this the plan, as one step that can be undone. Returns false if another tab's plan took its
-// place first.
-pub fn commit(plan: Plan) -> ignorable Bool {
-  if plan == @current { return true }
-  take_step(Plans { ..@both_plans, current: plan })
-}
-
-// Like `commit`, but a plan of the dentist's own is kept as the previous one. Returns true if the
-// plan has changed.
-pub fn replace_with(plan: Plan) -> Bool {
+// Makes this the plan, as one step that can be undone. A replacement, which is what Start from and
+// Open make, keeps a plan of the dentist's own as the previous one. Returns true if the plan has
+// changed, and false if it was this one already or the save was refused.
+pub fn commit(plan: Plan, is_replacement: Bool = false) -> ignorable Bool {
   if plan == @current { return false }
-  is_worth_keeping = not is_example(@current) and not @current.looks_like(plan)
-  kept = read_previous()
-  take_step(Plans { current: plan, previous: if is_worth_keeping { @current } else { kept } })
-}
-
-fn take_step(next: Plans) -> Bool {
+  kept = if is_replacement { previous_after(plan) } else { copy @previous.value }
   before = copy @both_plans
-  if not save(next) { return false }
+  if not save(Plans { current: plan, previous: kept }) { return false }
   @history.record(before)
   true
 }
 
+fn previous_after(replacement: Plan) -> Plan? {
+  kept = read_previous()
+  if is_example(@current) or @current.looks_like(replacement) { kept } else { @current }
+}
+
+// It's read afresh, in case this tab missed another's save.
+pub fn read_previous() -> Plan? {
+  @previous.read_again()
+  @previous.value
+}
+
+// The history only gives up a step's plans by taking that step. So if their save is refused, it's
+// moved the other way again, and goes on matching the plan that's shown.
 pub fn step_back() {
   var next = copy @both_plans
   if @history.undo(edit next) and not save(next) { @history.redo(edit next) }
@@ -63,17 +65,14 @@ pub fn step_forward() {
   if @history.redo(edit next) and not save(next) { @history.undo(edit next) }
 }
 
-// It's read afresh, in case this tab missed another's save.
-pub fn read_previous() -> Plan? {
-  @previous.read_again()
-  @previous.value
-}
-
-// A tab can miss another's saves, as when it's frozen. A change to the plan that it still shows
-// would erase that work, so the change is dropped, and the newer plan is shown.
+// Every change, Undo and Redo is saved here. It's refused if it would erase another tab's work or
+// lose a plan, and then this says why and returns false. A browser that can save nothing keeps
+// what it had, so there the change is still made on screen.
 fn save(next: Plans) -> Bool {
   shown = copy @both_plans
   changes_previous = next.previous != shown.previous
+
+  // A tab can miss another's saves, as when it's frozen. Reading them shows the newer plan.
   @saved.read_again()
   if changes_previous { @previous.read_again() }
   if @both_plans != shown {
@@ -81,24 +80,24 @@ fn save(next: Plans) -> Bool {
     return false
   }
 
-  if changes_previous { return save_both(next) }
-  @saved.set(next.current)
-  true
-}
+  if not changes_previous {
+    @saved.set(next.current)
+    return true
+  }
 
-// If the browser takes just one of the two, and a reload would then lose a plan, both are put back.
-fn save_both(next: Plans) -> Bool {
-  before = copy @both_plans
-  had_saved_previous = before.previous is not none and not @previous.has_failed
-  write(next)
-  loses_a_plan = if @saved.has_failed {
-    had_saved_previous and not @previous.has_failed
-  } else {
-    next.previous is not none and @previous.has_failed
+  had_saved_previous = shown.previous is not none and not @previous.has_failed
+  loses_a_plan = match write_both(next) {
+    :both | :neither => false
+
+    // The plan that was to be kept has been saved nowhere.
+    :only_current => next.previous is not none
+
+    // The plan that had been kept has been overwritten, by half of a change.
+    :only_previous => had_saved_previous
   }
 
   if loses_a_plan {
-    write(before)
+    _ = write_both(shown)
     toasts.show(
       "This browser has no room to keep your plan, so it hasn't been replaced.",
       kind: :error,
@@ -108,10 +107,20 @@ fn save_both(next: Plans) -> Bool {
   not loses_a_plan
 }
 
-fn write(next: Plans) {
-  @saved.set(next.current)
-  @previous.set(next.previous)
+// Which of the two plans the browser had room for.
+type Written = both | only_current | only_previous | neither
+
+fn write_both(plans: Plans) -> Written {
+  @saved.set(plans.current)
+  @previous.set(plans.previous)
 
   // A smaller previous plan may have made room.
-  if @saved.has_failed { @saved.set(next.current) }
+  if @saved.has_failed { @saved.set(plans.current) }
+
+  match (@saved.has_failed, @previous.has_failed) {
+    (false, false) => :both
+    (false, true) => :only_current
+    (true, false) => :only_previous
+    (true, true) => :neither
+  }
 }

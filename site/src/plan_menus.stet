@@ -27,8 +27,7 @@ pub view ExampleMenu() {
 }
 
 fn replace_plan(plan: Plan) {
-  editor.choose_tool(:move)
-  if office.replace_with(plan) {
+  if editor.adopt(plan, is_replacement: true) {
     toasts.show("Your plan has been replaced. Undo brings it back.")
   }
 }

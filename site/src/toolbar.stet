@@ -35,17 +35,11 @@ pub view Toolbar() {
         type="checkbox"
         role="switch"
         checked={office.current.is_sterilizer_plumbed}
-        on.change={set_sterilizer_plumbed(checked)}
+        on.change={editor.set_sterilizer_plumbed(checked)}
       />
       "Sterilizer needs water"
     </label>
   </div>
-}
-
-fn set_sterilizer_plumbed(is_plumbed: Bool) {
-  var plan = copy office.current
-  plan.set_sterilizer_plumbed(is_plumbed)
-  office.commit(plan)
 }
 
 view ToolButton(tool: Tool, children: view(), ...button) {
