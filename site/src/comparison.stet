@@ -1,5 +1,5 @@
 // The plan as it's drawn, side by side with the best swaps and the best counter.
-import widgets/toasts
+import ./advice
 import ./best_counter { Outcome }
 import ./drawing { Drawing }
 import ./editor
@@ -10,7 +10,8 @@ import ./piece { Kind }
 import ./plan { Plan }
 import ./search
 import ./search_bar { SearchBar }
-import ./survey { Survey, survey }
+import ./single_click { SingleClickButton }
+import ./survey { Survey, Verdict, survey }
 import ./swap_table { SwapTable }
 import ./swaps { Suggestion, Swap, Trials, try_swaps }
 import ./wording
@@ -48,7 +49,7 @@ pub view Comparison() {
         }
         if @better_counter is some(found) { <BestCounter found={found}/> }
       </div>
-      <SwapTable trials={@trials} baseline={@as_drawn.score} on.apply={apply(value)}/>
+      <SwapTable trials={@trials} baseline={@as_drawn.score} on.use={use_swap(value)}/>
     }
   </section>
 }
@@ -63,39 +64,30 @@ fn summary(current: Survey, tried: Trials) -> Text {
   "Yes. The best is to swap {wording.name_of_swap(best.swap)}."
 }
 
-fn apply(swap: Swap) {
-  suggestion = copy (@trials.suggestions.first_where(it => it.swap == swap) else return)
-  if not editor.adopt(suggestion.survey.plan) { return }
-  toasts.show("Swapped {wording.name_of_swap(swap)}.", kind: :success)
+fn use_swap(swap: Swap) {
+  suggestion = @trials.suggestions.first_where(it => it.swap == swap) else return
+  advice.follow(suggestion.survey.plan, "Swapped {wording.name_of_swap(swap)}.")
+}
+
+fn use_best_counter() {
+  found = @better_counter else return
+  advice.follow(found.survey.plan, "Moved {wording.names_of(found.best.moves(found.plan))}.")
 }
 
 view Suggested(suggestion: Suggestion) {
   name = wording.name_of_swap(suggestion.swap)
-  verdict = suggestion.survey.score.compared_with(@as_drawn.score)
 
   <Layout
     title="Swap {name}"
     layout={suggestion.survey}
     moved={[suggestion.swap.first, suggestion.swap.second]}
   >
-    <span class="badge" class.success={verdict == :better} class.warning={verdict == :worse}>
-      {verdict.label}
-    </span>
-    <button
-      class="small screen-only"
-      class.primary={verdict == :better}
-      aria-label="Use the layout with {name} swapped"
-      on.click={if event.click_count < 2 { apply(suggestion.swap) }}
-    >
-      "Use this"
-    </button>
+    <Offer
+      verdict={suggestion.survey.score.compared_with(@as_drawn.score)}
+      label="Use the layout with {name} swapped"
+      on.use={use_swap(suggestion.swap)}
+    />
   </Layout>
-}
-
-fn use_best_counter() {
-  found = copy (@better_counter else return)
-  if not editor.adopt(found.survey.plan) { return }
-  toasts.show("Moved {wording.names_of(found.best.moves(found.plan))}.", kind: :success)
 }
 
 view BestCounter(found: Outcome) {
@@ -107,15 +99,23 @@ view BestCounter(found: Outcome) {
     moved={moved}
     note="Moves {wording.names_of(moved)}."
   >
-    <span class="badge success">"Better"</span>
-    <button
-      class="small primary screen-only"
-      aria-label="Use the best counter"
-      on.click={if event.click_count < 2 { use_best_counter() }}
-    >
-      "Use this"
-    </button>
+    <Offer verdict={:better} label="Use the best counter" on.use={use_best_counter()}/>
   </Layout>
+}
+
+// How a layout compares with the dentist's own, and the button that takes it.
+view Offer(verdict: Verdict, label: Str, on.use) {
+  <span class="badge" class.success={verdict == :better} class.warning={verdict == :worse}>
+    {verdict.label}
+  </span>
+  <SingleClickButton
+    class="small screen-only"
+    class.primary={verdict == :better}
+    aria-label={label}
+    on.press={on.use()}
+  >
+    "Use this"
+  </SingleClickButton>
 }
 
 view Layout(title: Str, layout: Survey, moved: [Kind] = [], note: Str? = none, children: view()) {

@@ -1,11 +1,11 @@
 // The figures and findings that go beside the plan.
 import icons { Icon }
-import widgets/toasts
+import ./advice
 import ./drawing { Spotlight }
-import ./editor
 import ./grid { meters }
 import ./office
 import ./piece { Piece }
+import ./single_click { SingleClickButton }
 import ./survey { Survey }
 import ./traffic { Flow }
 import ./water_move { move_to_water }
@@ -67,19 +67,17 @@ view Totals(survey: Survey) {
 
 view MoveButton(survey: Survey, station: Piece) {
   // In the middle of a drag the survey isn't of the saved plan, so it gets no advice.
-  live advice = if survey.plan == office.current { move_to_water(survey, station) } else { none }
+  live offered = if survey.plan == office.current { move_to_water(survey, station) } else { none }
 
-  fn make_move() {
-    move = copy (@advice else return)
-    if not editor.adopt(move.after) { return }
-    toasts.show("Moved {wording.names_of(move.moved())}.", kind: :success)
+  fn use_move() {
+    move = @offered else return
+    advice.follow(move.after, "Moved {wording.names_of(move.moved())}.")
   }
 
-  if @advice is some(move) {
-    // The other station's button comes up under the pointer, where a second click would press it.
-    <button class="small screen-only" on.click={if event.click_count < 2 { make_move() }}>
+  if @offered is some(move) {
+    <SingleClickButton class="small screen-only" on.press={use_move()}>
       "Move {station.kind.label} to column {move.place.corner.x + 1}, row {move.place.corner.y + 1}"
-    </button>
+    </SingleClickButton>
   }
 }
 

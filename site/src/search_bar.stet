@@ -2,6 +2,7 @@
 import icons { Icon }
 import ./best_counter { Outcome }
 import ./search
+import ./single_click { SingleClickButton }
 
 pub view SearchBar() {
   live is_running = search.start.running
@@ -27,20 +28,17 @@ pub view SearchBar() {
         <span>"{search.tried.with_commas()} of {search.total.with_commas()}"</span>
       </label>
     }
-    // It's one button, so that it keeps the focus. A double click mustn't stop what it starts.
-    <button
+    // It's one button, so that it keeps the focus.
+    <SingleClickButton
       class="screen-only"
-      on.click={
-        if event.click_count >= 2 { return }
-        if @is_running { search.stop() } else { search.start() }
-      }
+      on.press={if @is_running { search.stop() } else { search.start() }}
     >
       if @is_running {
         <Icon name={icons.square}/>"Stop the search"
       } else {
         <Icon name={icons.search}/>"Find the best counter"
       }
-    </button>
+    </SingleClickButton>
   </div>
 }
 

@@ -2,14 +2,16 @@
 import fields
 import extra/data_table
 import ./grid { meters }
+import ./single_click { SingleClickButton }
 import ./survey { Score }
 import ./swaps { Swap, Trials }
 import ./wording
 
-// A swap that's ruled out has no figures.
+// A swap that's ruled out has no figures, and nothing to offer.
 data Row {
   name: Text,
   result: Text,
+  offered: Swap? = none,
   conflicts: Int? = none,
   shared: Int? = none,
   doubled_back: Int? = none,
@@ -18,7 +20,7 @@ data Row {
 
 Row is fields.Fields
 
-pub view SwapTable(trials: Trials, baseline: Score, on.apply: Swap) {
+pub view SwapTable(trials: Trials, baseline: Score, on.use: Swap) {
   live columns = [
     data_table.column("name", "Swap", sortable: false),
     data_table.column("result", "Result", sortable: false),
@@ -36,17 +38,14 @@ pub view SwapTable(trials: Trials, baseline: Score, on.apply: Swap) {
         "shared" => "{length(row.shared)}"
         "doubled_back" => "{length(row.doubled_back)}"
         "carried" => "{length(row.carried)}"
-        "actions" => if trials.suggestions.first_where(
-          it => wording.name_of_swap(it.swap) == row.name
-        ) is some(suggestion) {
-          // The rows change places at the first click, so a second would make some other swap.
-          <button
+        "actions" => if row.offered is some(swap) {
+          <SingleClickButton
             class="small screen-only"
             aria-label="Swap {row.name}"
-            on.click={if event.click_count < 2 { on.apply(suggestion.swap) }}
+            on.press={on.use(swap)}
           >
             "Swap"
-          </button>
+          </SingleClickButton>
         }
         else => "{@table.cell_text(row, field)}"
       }
@@ -60,6 +59,7 @@ fn rows_of(trials: Trials, baseline: Score) -> List<Row> {
     Row {
       name: wording.name_of_swap(suggestion.swap),
       result: score.compared_with(baseline).label,
+      offered: suggestion.swap,
       conflicts: score.conflicts,
       shared: score.shared,
       doubled_back: score.doubled_back,
