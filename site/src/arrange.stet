@@ -17,29 +17,26 @@ pub fn move_piece(edit plan: Plan, index: Size, moved: Piece) -> Piece {
   plan.pieces[index]
 }
 
-// It makes no difference which of the two was moved, or how.
+// Each faces as the other did, except that a station picks its side in a worktop's place. It makes
+// no difference which of the two was moved, or how.
 fn change_places(edit plan: Plan, first: Size, second: Size) {
+  (a, b) = (copy plan.pieces[first], copy plan.pieces[second])
   plan.exchange(first, second)
-  (station, other) = if plan.pieces[first].kind.is_station() {
-    (first, second)
-  } else {
-    (second, first)
-  }
-
-  if plan.pieces[station].kind.is_station() and plan.pieces[other].kind == :worktop {
-    // The worktop now faces as the station did.
-    unturned = Piece { ..plan.pieces[station], facing: plan.pieces[other].facing }
-    face_free_side(edit plan, station, face_inward(plan.room, unturned).facing)
+  for (index, arrived, displaced) in [(first, a, b), (second, b, a)] {
+    if arrived.kind.is_station() and displaced.kind == :worktop {
+      plan.put(in_place_of_worktop(plan, arrived, displaced), replacing: index) catch _ {
+        panic("a station didn't fit its own square")
+      }
+    }
   }
 }
 
-// A station that's put down on a worktop takes its place, and faces the same way if it can.
+// A new station that's put down on a worktop takes its place.
 pub fn add_piece(edit plan: Plan, piece: Piece) -> Piece {
   if piece.kind.is_station()
       and plan.index_at(piece.corner) is some(index)
       and plan.pieces[index].kind == :worktop {
-    plan.put(Piece { ..plan.pieces[index], kind: piece.kind }, replacing: index)
-    face_free_side(edit plan, index, piece.facing)
+    plan.put(in_place_of_worktop(plan, piece, plan.pieces[index]), replacing: index)
     return plan.pieces[index]
   }
 
@@ -47,14 +44,24 @@ pub fn add_piece(edit plan: Plan, piece: Piece) -> Piece {
   piece
 }
 
-// A worktop may have been laid facing a wall. The station that has taken its place then turns to a
-// free side, which is `preferred` if it can be.
-fn face_free_side(edit plan: Plan, index: Size, preferred: Direction) {
-  (station, floor) = (copy plan.pieces[index], plan.floor())
-  ways: List<Direction> = [station.facing, preferred, :north, :east, :south, :west]
-  turns = ways.map(facing => Piece { ..station, facing })
-  usable = turns.first_where(turned => turned.tray_spot().is_free(floor)) else return
-  plan.put(usable, replacing: index) catch _ { panic("a station didn't fit its own square") }
+// The station as it stands on the worktop's square. A worktop may have been laid facing a wall, so
+// the station faces the first of these sides that's free:
+//   1. The way that the worktop faced.
+//   2. The way that the station faced, or the opposite way if that's the outer wall.
+//   3. North, east, south and west.
+// If no side is free, it faces as the worktop did.
+fn in_place_of_worktop(plan: Plan, station: Piece, worktop: Piece) -> Piece {
+  (arrived, floor) = (Piece { ..station, corner: worktop.corner }, plan.floor())
+  sides: List<Direction> = [
+    worktop.facing,
+    face_inward(plan.room, arrived).facing,
+    :north,
+    :east,
+    :south,
+    :west,
+  ]
+  free = sides.first_where(facing => Piece { ..arrived, facing }.tray_spot().is_free(floor))
+  Piece { ..arrived, facing: free else worktop.facing }
 }
 
 // Goes to the next place in that direction where the piece fits, so that the keys can get it past

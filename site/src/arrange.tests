@@ -1,4 +1,4 @@
-import ./grid { square }
+import ./grid { edge, square }
 import ./sketch { random_plan, sketch }
 
 test "a station that's moved onto another part of the counter changes places with it" {
@@ -65,4 +65,18 @@ test "a station that's added or moved onto a worktop can be used, if any side is
   } else {
     expect free.has(placed.facing)
   }
+}
+
+test "a station in a worktop's place tries that one's side, its own, and then the rest from north" {
+  corner = square(2, 1)
+  worktop = Piece { kind: :worktop, corner, facing: :south }
+  var plan = sketch(["......", "..#...", "......"])
+  station = Piece { kind: :pack, corner: square(5, 2), facing: :west }
+  for side in [Direction.south, Direction.west, Direction.north, Direction.east] {
+    expect in_place_of_worktop(plan, station, worktop)
+      == Piece { kind: :pack, corner, facing: side }
+    plan.add_partition(edge(corner, corner.toward(side)))
+  }
+
+  expect in_place_of_worktop(plan, station, worktop).facing == :south
 }
