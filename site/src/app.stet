@@ -1,9 +1,10 @@
 import icons { Icon }
-import widgets/shortcuts { Command }
+import widgets/shortcuts
 import widgets/toasts
 import widgets/tooltips
-import ./board { Board, aim_with_keys, select_focused }
+import ./board { Board }
 import ./comparison { Comparison }
+import ./controls
 import ./drawing { Spotlight }
 import ./editor
 import ./itineraries { Itineraries }
@@ -16,42 +17,12 @@ import ./toolbar { StatusLine, Toolbar }
 
 var spotlight = Spotlight {}
 
-type Shortcut = undo | redo | turn | pin | remove | escape | pick(editor.Tool)
-
-const commands: List<Command<Shortcut>> = [
-  Command { id: :pick(:move), label: "Move pieces", keys: "m" },
-  Command { id: :pick(:partition), label: "Draw partitions", keys: "p" },
-  Command { id: :pick(:plumbing), label: "Mark plumbing", keys: "w" },
-  Command { id: :turn, label: "Turn the piece", keys: "r" },
-  Command { id: :pin, label: "Pin or unpin the station", keys: "f" },
-  Command { id: :remove, label: "Remove the piece", keys: "delete" },
-  Command { id: :remove, label: "Remove the piece", keys: "backspace" },
-  Command { id: :escape, label: "Let go", keys: "escape" },
-  Command { id: :undo, label: "Undo", keys: "mod+z" },
-  Command { id: :redo, label: "Redo", keys: "mod+shift+z" },
-]
-
-fn run(shortcut: Shortcut) {
-  match shortcut {
-    :undo => editor.undo()
-    :redo => editor.redo()
-    :turn => editor.turn()
-    :pin => editor.toggle_pin()
-    :remove => editor.remove()
-    :escape => editor.escape()
-    :pick(tool) => editor.choose_tool(tool)
-  }
-
-  if shortcut is :undo | :redo { select_focused() }
-  if shortcut is :pick(tool) and tool != :move { aim_with_keys() }
-}
-
 view Page() {
   var listener = shortcuts.Listener()
 
   <main
     class="flow"
-    on.keydown={if @listener.press(event, commands) is some(shortcut) { run(shortcut) }}
+    on.keydown={if @listener.press(event, controls.keys) is some(shortcut) { controls.run(shortcut) }}
   >
     <header>
       <hgroup>

@@ -118,19 +118,15 @@ view Handle(piece: Piece, name: Str, is_pinned: Bool, room: Room) {
   ></button>
 }
 
-// A handle keeps the focus while the plan changes under it, and so hears no new focus event.
-pub fn select_focused() {
-  if editor.tool != :move { return }
-  index = Window.find(".handle", "aria-label").find_where(((_, has_focus)) => has_focus) else return
-  editor.select(office.current.pieces.get(index))
-}
+pub fn focus_floor() { Window.focus("surface") }
 
-// Gives the floor the arrows and Enter. If it didn't have them, the aim starts afresh, as it does
-// after a click on a tool's button, and not from wherever the mouse was left.
-pub fn aim_with_keys() {
-  if Window.find("#surface", "id").any(((_, has_focus)) => has_focus) { return }
-  editor.point_at(none)
-  Window.focus("surface")
+pub fn floor_has_focus() -> Bool { focused_among("#surface") is not none }
+
+// The handles are in the order of the plan's pieces.
+pub fn focused_piece() -> Piece? { office.current.pieces.get(try focused_among(".handle")) }
+
+fn focused_among(selector: Str) -> Size? {
+  Window.find(selector, "aria-label").find_where(((_, has_focus)) => has_focus)
 }
 
 fn percent(part: Int, whole: Int) -> F64 { 100.0 * F64(part) / F64(whole) }

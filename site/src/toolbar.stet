@@ -1,5 +1,6 @@
 // The tools above the plan, and the line below it that says how to use them.
 import icons { Icon }
+import ./controls
 import ./editor { Tool }
 import ./furniture { KindIcon }
 import ./office
@@ -43,13 +44,9 @@ pub view Toolbar() {
 }
 
 view ToolButton(tool: Tool, children: view(), ...button) {
-  <button aria-pressed={editor.tool == tool} on.click={pick(tool)} ...>children()</button>
-}
-
-// The focus goes to the floor, so that the arrow keys and Enter work there at once.
-fn pick(tool: Tool) {
-  editor.choose_tool(if editor.tool == tool { :move } else { tool })
-  Window.focus("surface")
+  <button aria-pressed={editor.tool == tool} on.click={controls.pick_by_button(tool)} ...>
+    children()
+  </button>
 }
 
 pub view StatusLine() {
@@ -70,7 +67,12 @@ pub view StatusLine() {
       }
     </p>
     if editor.selected is not none or editor.tool is :add(_) {
-      <button class="small" data-tip="A quarter turn" data-tip-keys="R" on.click={turn()}>
+      <button
+        class="small"
+        data-tip="A quarter turn"
+        data-tip-keys="R"
+        on.click={controls.turn_by_button()}
+      >
         <Icon name={icons.rotate_cw}/>"Turn"
       </button>
     }
@@ -95,20 +97,10 @@ view PinButton(is_pinned: Bool) {
     class="small"
     data-tip={if is_pinned { "Let the advice move it" } else { "Keep the advice from moving it" }}
     data-tip-keys="F"
-    on.click={toggle_pin()}
+    on.click={controls.pin_by_button()}
   >
     if is_pinned { <Icon name={icons.pin_off}/>"Unpin" } else { <Icon name={icons.pin}/>"Pin" }
   </button>
-}
-
-fn turn() {
-  editor.turn()
-  Window.focus("surface")
-}
-
-fn toggle_pin() {
-  editor.toggle_pin()
-  Window.focus("surface")
 }
 
 fn how_to_use(tool: Tool) -> Text {
