@@ -14,6 +14,7 @@ import ./single_click { SingleClickButton }
 import ./survey { Survey, Verdict, survey }
 import ./swap_table { SwapTable }
 import ./swaps { Suggestion, Swap, Trials, try_swaps }
+import ./warnings { describe_gaps }
 import ./wording
 
 // These follow the saved plan, so they aren't worked out again at each step of a drag.
@@ -39,7 +40,7 @@ pub view Comparison() {
       if not @as_drawn.routes.trays.is_empty() { <SearchBar/> }
     </div>
     if not @as_drawn.routes.trays.is_empty() {
-      if wording.describe_gaps(@as_drawn) is some(warning) {
+      if describe_gaps(@as_drawn) is some(warning) {
         <p class="alert warning">{warning}</p>
       }
       <div class="layouts">

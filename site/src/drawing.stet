@@ -1,4 +1,5 @@
 // A plan with its routes.
+import ./findings { Finding, findings_of }
 import ./furniture { Furniture }
 import ./grid
 import ./piece { Piece }
@@ -7,7 +8,6 @@ import ./routes { Route }
 import ./shapes { middle, side }
 import ./survey { Survey }
 import ./traffic { Flow }
-import ./wording { Finding }
 
 // What to pick out. The routes of any other flow or chair fade.
 pub data Spotlight { letter: Text? = none, flow: Flow? = none, chair: Piece? = none }
@@ -18,7 +18,7 @@ pub view Drawing(
   spotlight: Spotlight = Spotlight {},
   is_small: Bool = false,
 ) {
-  live findings = wording.findings_of(survey)
+  live findings = findings_of(survey)
 
   plan = survey.sorted
 

@@ -2,18 +2,20 @@
 import icons { Icon }
 import ./advice
 import ./drawing { Spotlight }
+import ./findings { Finding, findings_of }
 import ./grid { meters }
 import ./office
 import ./piece { Piece }
 import ./single_click { SingleClickButton }
 import ./survey { Survey }
 import ./traffic { Flow }
+import ./warnings { warnings_of }
 import ./water_move { move_to_water }
-import ./wording { Finding }
+import ./wording
 
 pub view Report(survey: Survey, edit spotlight: Spotlight) {
-  live findings = wording.findings_of(survey)
-  live warnings = wording.warnings_of(survey)
+  live findings = findings_of(survey)
+  live warnings = warnings_of(survey)
 
   <aside class="report" aria-label="Findings">
     <Totals survey={survey}/>

@@ -44,7 +44,7 @@ fn all_shown(plan: Plan, browser: Str) -> List<Text> {
   shown
 }
 
-// Reading a whole page back is slow, so it's swaps.tests and wording.tests that try many floors.
+// Reading a whole page back is slow, so it's swaps.tests and warnings.tests that try many floors.
 test "the page shows the same floor alike, however it was drawn" {
   set_time_limit(120s)
   seed = u32(each(0..10))

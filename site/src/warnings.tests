@@ -1,3 +1,4 @@
+import ./findings { Finding, findings_of }
 import ./grid { edge, square }
 import ./sketch { random_plan, redrawn, sketch, unnumbered }
 import ./survey { survey }
