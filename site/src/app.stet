@@ -22,7 +22,9 @@ view Page() {
 
   <main
     class="flow"
-    on.keydown={if @listener.press(event, controls.keys) is some(shortcut) { controls.run(shortcut) }}
+    on.keydown={
+      if @listener.press(event, controls.keys) is some(shortcut) { controls.run(shortcut) }
+    }
   >
     <header>
       <hgroup>

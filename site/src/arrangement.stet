@@ -1,8 +1,8 @@
 // The ways to put the four stations on the counter.
+import ./advice_rules { keeps_pins, keeps_water }
 import ./counter { Place, is_place, places_of }
 import ./piece { Kind, Piece }
 import ./plan { Plan }
-import ./swaps { keeps_pins, keeps_water }
 
 pub data Arrangement { wash: Place, pack: Place, sterilize: Place, store: Place }
 

@@ -1,11 +1,11 @@
 // Picks the best arrangement of the counter. The arrangements compete in heats, which can be run
 // side by side, and the best of the winners is the best of all.
+import ./advice_rules { keeps_pins, keeps_water }
 import ./arrangement { Arrangement, arrangements_of, is_allowed, keeps_what_is_fitted }
 import ./grid { Square }
 import ./kept_routes { arranging_keeps_routes, keeps_routes }
 import ./plan { Plan }
 import ./survey { Score, Survey, same_floor_same_survey, survey }
-import ./swaps { keeps_pins, keeps_water }
 
 // Lower is better. It's the swaps' rank, then the number of stations moved, and then their squares.
 type Standing = ((Int, Int, Int, Int), Int, (Square, Square, Square, Square))

@@ -252,6 +252,56 @@ pub proof fn detours_are_no_shorter(floor: Floor, from: Square, through: Square,
   }
 }
 
+// A way to one square and a way on from there make a way to the end.
+pub proof fn walks_join(floor: Floor, from: Square, through: Square, to: Square) {
+  claim floor.is_cut_off(from, through)
+    or floor.is_cut_off(through, to)
+    or not floor.is_cut_off(from, to)
+
+  prove every there: List<Square>, onward: List<Square> {
+    if floor.is_walk(there, from, through) and floor.is_walk(onward, through, to) {
+      not floor.is_cut_off(from, to)
+    }
+  } by {
+    any_walk_will_do(floor, there + onward[1..], from, to)
+  }
+}
+
+// Two walks together might be too long for a List, but not once their loops are cut out.
+proof fn any_walk_will_do(floor: Floor, squares: [Square], from: Square, to: Square) {
+  require floor.is_walk(squares, from, to)
+  decreases squares.size
+  claim not floor.is_cut_off(from, to)
+
+  if squares.size > 1 and squares.all_distinct(square => square) {
+    prove every square in squares { floor.open.has(square) }
+    pigeonhole(squares, square => square, floor.open.keys())
+  }
+
+  prove every later in 0..squares.size {
+    every earlier in 0..later {
+      if squares[earlier] == squares[later] { not floor.is_cut_off(from, to) }
+    }
+  } by {
+    any_walk_will_do(floor, squares[..earlier] + squares[later..], from, to)
+  }
+}
+
+// They differ at most in the order of their squares and partitions.
+pub spec fn are_alike(a: Floor, b: Floor) -> Bool {
+  (every square: Square { a.open.has(square) == b.open.has(square) })
+    and (every line: Edge { a.partitions.has(line) == b.partitions.has(line) })
+}
+
+pub proof fn alike_floors_have_the_same_walks(a: Floor, b: Floor) {
+  require are_alike(a, b)
+  claim every from: Square, to: Square { a.is_cut_off(from, to) == b.is_cut_off(from, to) }
+
+  prove every squares: List<Square>, from: Square, to: Square {
+    a.is_walk(squares, from, to) == b.is_walk(squares, from, to)
+  }
+}
+
 proof fn no_walk_is_shorter(distances: Distances, start: Square) {
   claim every squares: List<Square> {
     if distances.floor.is_walk(squares, start, distances.goal) {

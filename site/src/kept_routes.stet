@@ -1,7 +1,9 @@
 // Arranging the counter takes no route from any chair. This is only a proof, and never runs.
 import ./arrangement { Arrangement, is_allowed }
-import ./floor { Floor, walks_go_both_ways }
-import ./grid { Edge, Square }
+import ./floor {
+  Floor, alike_floors_have_the_same_walks, are_alike, walks_go_both_ways, walks_join,
+}
+import ./grid { Square }
 import ./piece { Kind, Piece }
 import ./plan { Plan, is_same_floor }
 import ./route_rules { is_circuit, is_out_of_reach, is_visit, stops_trays, stops_visitors }
@@ -69,11 +71,6 @@ spec fn is_refit(before: Plan, after: Plan) -> Bool {
 spec fn is_linked(floor: Floor, stop: Piece, wash: Piece) -> Bool {
   stop.tray_spot().is_free(floor)
     and not floor.is_cut_off(stop.tray_spot().stand, wash.tray_spot().stand)
-}
-
-spec fn are_alike(a: Floor, b: Floor) -> Bool {
-  (every square: Square { a.open.has(square) == b.open.has(square) })
-    and (every line: Edge { a.partitions.has(line) == b.partitions.has(line) })
 }
 
 proof fn only_the_counter_changes(before: Plan, arrangement: Arrangement, after: Plan) {
@@ -192,47 +189,4 @@ pub proof fn trays_link_the_stations(mine: Survey) {
   prove every piece: Piece { mine.sorted.pieces.has(piece) == mine.plan.pieces.has(piece) }
   prove are_alike(floor, mine.plan.floor())
   alike_floors_have_the_same_walks(floor, mine.plan.floor())
-}
-
-proof fn alike_floors_have_the_same_walks(a: Floor, b: Floor) {
-  require are_alike(a, b)
-  claim every from: Square, to: Square { a.is_cut_off(from, to) == b.is_cut_off(from, to) }
-
-  prove every squares: List<Square>, from: Square, to: Square {
-    a.is_walk(squares, from, to) == b.is_walk(squares, from, to)
-  }
-}
-
-proof fn walks_join(floor: Floor, from: Square, through: Square, to: Square) {
-  claim floor.is_cut_off(from, through)
-    or floor.is_cut_off(through, to)
-    or not floor.is_cut_off(from, to)
-
-  prove every there: List<Square>, onward: List<Square> {
-    if floor.is_walk(there, from, through) and floor.is_walk(onward, through, to) {
-      not floor.is_cut_off(from, to)
-    }
-  } by {
-    any_walk_will_do(floor, there + onward[1..], from, to)
-  }
-}
-
-// Two walks together might be too long for a List, but not once their loops are cut out.
-proof fn any_walk_will_do(floor: Floor, squares: [Square], from: Square, to: Square) {
-  require floor.is_walk(squares, from, to)
-  decreases squares.size
-  claim not floor.is_cut_off(from, to)
-
-  if squares.size > 1 and squares.all_distinct(square => square) {
-    prove every square in squares { floor.open.has(square) }
-    pigeonhole(squares, square => square, floor.open.keys())
-  }
-
-  prove every later in 0..squares.size {
-    every earlier in 0..later {
-      if squares[earlier] == squares[later] { not floor.is_cut_off(from, to) }
-    }
-  } by {
-    any_walk_will_do(floor, squares[..earlier] + squares[later..], from, to)
-  }
 }

@@ -337,7 +337,7 @@ pub fn Plan.swap(edit self, first: Kind, second: Kind) {
 
   // A station that needs water either stays where it was, or lands on plumbing.
   claim every piece in @pieces {
-    if @needs_water(piece.kind) { (old @pieces).has(piece) or @plumbing.has(piece.corner) }
+    if @must_have_water(piece.kind) { (old @pieces).has(piece) or @plumbing.has(piece.corner) }
   }
 
   for kind in [first, second] {

@@ -51,7 +51,7 @@ test "a visitor takes the end of the desk that's nearest on foot" {
   expect legs[1].squares == path([(4, 1), (5, 1)])
 }
 
-// README puts this to the owner. By the desk's other end, the whole way would be 7 steps.
+// This is one of README.md's limits. By the desk's other end, the whole way would be 7 steps.
 test "a visitor takes the desk's nearer end, even if a partition makes the whole way longer" {
   var plan = sketch(["...R....C.", "..........", "..........", "..........", "...E......"])
   for y in 1..4 { plan.add_partition(edge(square(3, y), square(4, y))) }

@@ -1,4 +1,5 @@
 // Tries every swap of two stations.
+import ./advice_rules { keeps_pins, keeps_water }
 import ./piece { Kind, Piece }
 import ./plan { Plan, SwapRefusal }
 import ./survey { Survey, survey }
@@ -107,19 +108,5 @@ spec fn rules_out(plan: Plan, swap: Swap, reason: SwapRefusal) -> Bool {
       and (any place in plan.pieces {
         place.kind == partner(swap, kind) and not plan.plumbing.has(place.corner)
       })
-  }
-}
-
-pub spec fn keeps_pins(before: Plan, after: Plan) -> Bool {
-  every piece in before.pieces {
-    if before.pins.has(piece.kind) { after.pieces.has(piece) }
-  }
-}
-
-pub spec fn keeps_water(before: Plan, after: Plan) -> Bool {
-  every piece in after.pieces {
-    if before.must_have_water(piece.kind) {
-      before.pieces.has(piece) or before.plumbing.has(piece.corner)
-    }
   }
 }

@@ -1,4 +1,5 @@
 // The smallest fix for a station without water, which is to move it to the nearest plumbing.
+import ./advice_rules { keeps_pins, keeps_water }
 import ./arrangement { Arrangement, is_allowed, keeps_what_is_fitted }
 import ./counter { Place, a_station_is_on_a_place, is_place, places_of }
 import ./floor { Distances, Floor }
@@ -7,7 +8,6 @@ import ./kept_routes { arranging_keeps_routes, keeps_routes, trays_link_the_stat
 import ./piece { Kind, Piece }
 import ./plan { Plan }
 import ./survey { Survey }
-import ./swaps { keeps_pins, keeps_water }
 
 // A station of `plan` goes to `place`, and whatever stood there goes to the square that it left.
 pub type WaterMove {
