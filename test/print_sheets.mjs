@@ -1,7 +1,7 @@
 #!/usr/bin/env node
 // A page test can't see where a sheet of paper ends. So this prints the built site on A4.
 import assert from "node:assert/strict";
-import { close, openPlan } from "./support/chromium.mjs";
+import { close, inPage, openPlan } from "./support/chromium.mjs";
 import { piece } from "./support/plans.mjs";
 import { findBestCounter, print, printLayouts, printTallestLayouts } from "./support/printing.mjs";
 
@@ -17,6 +17,14 @@ try {
   const example = await print("#swaps :is(h2, .value, tbody tr)");
   assert.equal(example.sheets, 3);
   assert.deepEqual(example.parts.map(it => it.sheet), Array(1 + 12 + 6).fill(2));
+
+  // This is the end of README.md's example.
+  await inPage(() => document.querySelector(".layout button").click());
+  await findBestCounter();
+  const improved = await print(".totals dd, .layout h3, .swap-table, .notes h2");
+  assert.equal(improved.sheets, 3);
+  assert.deepEqual(improved.parts.slice(0, 4).map(it => it.text), ["4", "2.4 m", "0.0 m", "As drawn"]);
+  assert.deepEqual(improved.parts.map(it => it.sheet), [1, 1, 1, 2, 2, 2, 2, 3]);
 
   await openPlan(deepFloor(6));
   assert.deepEqual(await printLayouts("3.6 by 8.4 m"), [

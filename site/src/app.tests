@@ -1,5 +1,5 @@
 import test_tabs { css, open_tab, wait }
-import ./acting { figures, open_plan, show_as_printed, totals }
+import ./acting { figures, find_best_counter, notices, open_plan, show_as_printed, totals }
 import ./sketch { counter_at }
 
 with test_tabs
@@ -10,6 +10,25 @@ test "the first screen draws three chairs, four stations and their routes" {
   expect tab.count(css(".board .furniture:not(.worktop) .front")) == 4
   expect tab.count(css(".board .lane.used")) == 9 and tab.count(css(".board .lane.clean")) == 6
   expect tab.count(css(".board .lane.visitors")) == 6
+}
+
+// test/print_sheets.mjs has its last step.
+test "README.md's example runs as shown" {
+  set_time_limit(120s)
+  tab = open_tab("/")
+  expect totals(tab) == ["5", "3.6 m", "1.2 m"] and figures(tab)[3] == "43.2 m"
+  expect tab.texts(css(".findings li:first-child :is(.letter, strong, .length)"))
+    == ["A", "Shared stretch near Chair 1", "1.8 m"]
+  expect tab.texts(css(".layout:first-child .counter li")) == ["Store", "Pack", "Sterilize", "Wash"]
+  expect tab.is_visible("Yes. The best is to swap Pack and Sterilize.")
+  expect figures(tab, ".layout:nth-child(2)") == ["4", "2.4 m", "0.0 m", "36.0 m"]
+  expect figures(tab, ".layout:nth-child(3)") == ["3", "7.2 m", "1.2 m", "46.8 m"]
+
+  tab.click(css(".layout:nth-child(2) button", text: "Use this"))
+  expect notices(tab) == ["Swapped Pack and Sterilize."] and totals(tab) == ["4", "2.4 m", "0.0 m"]
+  expect tab.is_visible("No single swap improves on this layout.")
+  find_best_counter(tab)
+  expect tab.is_visible("630 arrangements were allowed. No arrangement is better than yours.")
 }
 
 test "every drawing shows a worktop's front, which turns with it" {

@@ -13,8 +13,9 @@ export async function findBestCounter() {
 
 // A PDF lists the sheet and the place of each element that a link points to.
 function linkTo(selector) {
-  return [...document.querySelectorAll(selector)].map((element, index) => {
-    element.id ||= `printed${index}`;
+  return [...document.querySelectorAll(selector)].map(element => {
+    // Counting the links keeps the ids apart when a page is printed twice.
+    element.id ||= `printed${document.links.length}`;
     document.body.append(Object.assign(document.createElement("a"), { href: `#${element.id}`, hidden: true }));
     return { id: element.id, tag: element.localName, text: element.textContent.trim() };
   });
